@@ -1,0 +1,82 @@
+// Reads and prints fractions as decimal numbers.
+import big { Integer, Nat }
+import system
+import ./fraction { Fraction }
+
+// A few characters of exponent could otherwise ask for a number that fills the memory.
+const max_exponent = 999
+
+const usual_digits = 6
+
+// Reads a number that's 0 or more, such as 12, 0.5, .5 or 1.2E+06.
+pub fn parse(text: Str) -> Fraction? {
+  lower = text.lower_ascii()
+  (mantissa, exponent_text) = lower.cut('e')
+  exponent = try (exponent_text else "0").to_int()
+  if not (-max_exponent <= exponent <= max_exponent) { return none }
+
+  (whole, after_point) = mantissa.cut('.')
+  decimals = after_point else ""
+  units = try Nat.parse_decimal("{whole}{decimals}", system.no_limit)
+  Fraction.of_integer(units.to_integer()).times(power_of_ten(exponent - decimals.size))
+}
+
+// Prints a value to six significant digits.
+pub fn text(value: Fraction) -> Text { round(value, usual_digits).text() }
+
+// Prints every digit of a value that came from `parse`.
+pub fn exact_text(value: Fraction) -> Text { round(value, value.numerator.decimal().size).text() }
+
+// Prints a value to six significant digits, or to more if rounding would take it outside `low` to
+// `high`. Those two have to come from `parse`, so that some number of digits is enough.
+pub fn text_within(value: Fraction, low: Fraction, high: Fraction) -> Text {
+  require not value.is_below(low), not high.is_below(value)
+
+  var digits = usual_digits
+  loop {
+    rounded = round(value, digits)
+    shown = rounded.value()
+    if not shown.is_below(low) and not high.is_below(shown) { return rounded.text() }
+    digits += 1
+  }
+}
+
+// The number `units` * 10^`exponent`.
+type Rounded { units: Integer, exponent: Int }
+
+fn round(value: Fraction, digits: Int) -> Rounded {
+  if value.numerator.is_zero() { return Rounded { units: Integer.from_int(0), exponent: 0 } }
+  exponent = leading_place(value.abs()) - (digits - 1)
+  scaled = value.times(power_of_ten(-exponent))
+  units = scaled.numerator.div_rounded(scaled.denominator, :half_even)
+    else panic("a denominator is above 0")
+  Rounded { units, exponent }
+}
+
+fn Rounded.value(self) -> Fraction { Fraction.of_integer(@units).times(power_of_ten(@exponent)) }
+
+fn Rounded.text(self) -> Text {
+  sign = if @units.negative { "-" } else { "" }
+  digits = @units.magnitude.decimal()
+  if @exponent >= 0 { return "{sign}{digits}{"0".repeat(@exponent)}" }
+
+  padded = digits.pad_start(1 - @exponent, '0')
+  point = padded.size + @exponent
+  number = "{sign}{padded[..point]}.{padded[point..]}"
+  number.without_trailing_zeros()
+}
+
+// Returns the place of a positive value's first digit: 0 for units, 1 for tens, -1 for tenths.
+fn leading_place(value: Fraction) -> Int {
+  // A bit is about 0.30103 of a digit, so the loops only have to correct this by a step or two.
+  bits = value.numerator.magnitude.bit_length() - value.denominator.magnitude.bit_length()
+  var place = bits * 30_103 / 100_000
+  while value.is_below(power_of_ten(place)) { place -= 1 }
+  while not value.is_below(power_of_ten(place + 1)) { place += 1 }
+  place
+}
+
+fn power_of_ten(exponent: Int) -> Fraction {
+  power = Fraction.of_integer(Integer.from_int(10).pow(exponent.abs()))
+  if exponent >= 0 { power } else { Fraction.of(1).over(power) }
+}

@@ -1,0 +1,44 @@
+import ./helpers { number }
+
+test "each way to write a number gives the same value" {
+  written = each("1250", "1250.", "01250.00", "1.25e3", "1.25E+03", ".125e4", "12500e-1")
+  expect number(written).equals(Fraction.of(1250))
+}
+
+test "anything else isn't a number" {
+  expect parse(each("", ".", "-1", "+1", "1,5", "1 000", "1.2.3", "e3", "1e", "1e1.5")) is none
+  expect parse(each("NaN", "inf", "n.d.", "0x10", "1_0", "1e1000", "1e-1000", "١")) is none
+}
+
+test "a value is printed to six significant digits" {
+  expect text(number("0.000")) == "0"
+  expect text(number("100")) == "100"
+  expect text(number("12.50")) == "12.5"
+  expect text(number("123456789")) == "123457000"
+  expect text(number("1.23456789e-7")) == "0.000000123457"
+  expect text(number("9.999996")) == "10"
+  expect text(Fraction.of(-2).over(Fraction.of(3))) == "-0.666667"
+}
+
+test "a tie is rounded to the even digit" {
+  expect text(number("1.000005")) == "1"
+  expect text(number("1.000015")) == "1.00002"
+}
+
+test "rounding never takes a value outside its range" {
+  (low, high) = (number("1.0000004"), number("9.9999996"))
+  expect text_within(number("1.00000041"), low, high) == "1.0000004"
+  expect text_within(number("9.99999951"), low, high) == "9.9999995"
+  expect text_within(number("5.12345678"), low, high) == "5.12346"
+}
+
+test "exact text reads back as the same value" (units: u64, exponent: i8) {
+  value = number("{units}e{exponent}")
+  expect number(exact_text(value)).equals(value)
+}
+
+test "printed text is within five parts in a million" (top: u64, bottom: u32, exponent: i8) {
+  value = number("{top}e{exponent}").over(Fraction.of(Int(bottom) + 1))
+  error = number(text(value)).minus(value).abs()
+  expect not value.times(number("5e-6")).is_below(error)
+}
