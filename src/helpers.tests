@@ -1,6 +1,29 @@
 import ./fraction { Fraction }
+import ./injection { Injection, Role }
 import ./numbers
 
 pub fn number(text: Str) -> Fraction {
   numbers.parse(text) else panic("the test's number is valid")
+}
+
+pub fn injection(role: Role, area: Str, standard_area: Str = "1") -> Injection {
+  Injection {
+    line_number: 0,
+    vial: "",
+    role,
+    area: number(area),
+    standard_area: number(standard_area),
+  }
+}
+
+pub fn calibrant(known: Str, area: Str, standard_area: Str = "1") -> Injection {
+  injection(:calibrant(number(known)), area, standard_area)
+}
+
+pub fn control(known: Str, area: Str, standard_area: Str = "1") -> Injection {
+  injection(:control(number(known)), area, standard_area)
+}
+
+pub fn sample(area: Str, standard_area: Str = "1") -> Injection {
+  injection(:sample, area, standard_area)
 }

@@ -1,0 +1,100 @@
+// Fits a straight line to a compound's calibrants, by unweighted least squares.
+import ./fraction { Fraction, at_most }
+import ./injection { Injection }
+
+// ratio = slope * concentration + intercept. The calibrated range is `low` to `high`, with both
+// ends included.
+pub type Line {
+  pub readonly slope: Fraction,
+  pub readonly intercept: Fraction,
+  pub readonly low: Fraction,
+  pub readonly high: Fraction,
+}
+  claim @slope.top() > 0
+
+pub type FitProblem = too_few_levels | not_rising
+pub type Calibration = fitted(Line) | unfit(FitProblem)
+
+pub data Point { known: Fraction, ratio: Fraction }
+
+// Returns what an injection adds to the fit, which is none unless it's a usable calibrant.
+pub fn point(injection: Injection) -> Point? {
+  claim if result is some(used) {
+    injection.role == :calibrant(used.known) and injection.standard_area.top() > 0
+  }
+
+  :calibrant(some(known)) = injection.role else return none
+
+  // Only a calibrant with none of the compound should have no peak.
+  if known.is_positive() and not injection.has_peak() { return none }
+  Point { known, ratio: try injection.ratio() }
+}
+
+pub spec fn is_calibrated_at(injections: [Injection], level: Fraction) -> Bool {
+  any injection in injections {
+    injection.role is :calibrant(some(known))
+      and known == level
+      and injection.standard_area.top() > 0
+  }
+}
+
+pub fn calibrate(injections: [Injection]) -> Calibration {
+  // Each end of the range is the concentration of a calibrant that had its internal standard.
+  claim if result is :fitted(line) {
+    is_calibrated_at(injections, line.low) and is_calibrated_at(injections, line.high)
+  }
+
+  fit(injections.filter_map(injection => point(injection)))
+}
+
+fn fit(points: [Point]) -> Calibration {
+  claim if result is :fitted(line) {
+    points.any(each => each.known == line.low) and points.any(each => each.known == line.high)
+  }
+
+  (low, high) = range_of(points) else return :unfit(:too_few_levels)
+  count = Fraction.of(points.size)
+  sum_x = total(points, each => each.known)
+  sum_y = total(points, each => each.ratio)
+  sum_xx = total(points, each => each.known.times(each.known))
+  sum_xy = total(points, each => each.known.times(each.ratio))
+
+  // This is 0 exactly when the points all have the same concentration.
+  spread = count.times(sum_xx).minus(sum_x.times(sum_x))
+  if not spread.is_positive() { return :unfit(:too_few_levels) }
+
+  slope = count.times(sum_xy).minus(sum_x.times(sum_y)).over(spread)
+  if not slope.is_positive() { return :unfit(:not_rising) }
+  :fitted(Line { slope, intercept: sum_y.minus(slope.times(sum_x)).over(count), low, high })
+}
+
+fn total(points: [Point], term: fn(Point) -> Fraction) -> Fraction {
+  var sum = Fraction.of(0)
+  for each in points { sum = sum.plus(term(each)) }
+  sum
+}
+
+// Returns the lowest and the highest concentration.
+fn range_of(points: [Point]) -> (Fraction, Fraction)? {
+  claim if result is some((low, high)) {
+    points.any(each => each.known == low) and points.any(each => each.known == high)
+  }
+
+  if points.is_empty() { return none }
+  var lowest = 0, highest = 0
+  for at, each in points {
+    if each.known.is_below(points[lowest].known) { lowest = at }
+    if points[highest].known.is_below(each.known) { highest = at }
+  }
+
+  (points[lowest].known, points[highest].known)
+}
+
+// Returns the concentration at which the line has this ratio, even if that's outside the range.
+pub fn Line.concentration(self, ratio: Fraction) -> Fraction {
+  ratio.minus(@intercept).over(@slope)
+}
+
+pub spec fn Line.covers(self, concentration: Fraction) -> Bool {
+  at_most(@low, concentration) and at_most(concentration, @high)
+}

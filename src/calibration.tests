@@ -1,0 +1,58 @@
+import ./helpers { calibrant, control, injection, number, sample }
+import ./numbers
+
+fn describe(injections: [Injection]) -> Text {
+  match calibrate(injections) {
+    :fitted(line) =>
+      [line.slope, line.intercept, line.low, line.high].map(each => numbers.text(each)).join(" ")
+    :unfit(problem) => problem.name
+  }
+}
+
+test "the line is fitted to ratios, in any order" {
+  injections = [calibrant("3", "50", "10"), calibrant("1", "40", "20"), calibrant("2", "15", "5")]
+  expect describe(injections) == "1.5 0.333333 1 3"
+}
+
+test "an unusable calibrant, a control or a sample changes neither the line nor the range" {
+  other = each(
+    calibrant("100", "7", "0"),
+    calibrant("100", "0"),
+    injection(:calibrant(none), "7"),
+    control("100", "7"),
+    sample("7"),
+  )
+  expect describe([calibrant("1", "2"), other, calibrant("10", "20")]) == "2 0 1 10"
+}
+
+test "a calibrant of concentration 0 needs no peak" {
+  expect describe([calibrant("0", "0"), calibrant("10", "20")]) == "2 0 0 10"
+}
+
+test "a line needs two concentrations" {
+  expect describe([]) == "too_few_levels"
+  expect describe([calibrant("1", "2")]) == "too_few_levels"
+  expect describe([calibrant("1", "2"), calibrant("1.0", "3")]) == "too_few_levels"
+}
+
+test "a line has to rise" {
+  expect describe([calibrant("1", "5"), calibrant("2", each("5", "4"))]) == "not_rising"
+}
+
+// These two equations define the least-squares line, and don't share the code's formula.
+test "the residuals sum to 0, alone and weighted by concentration" (rows: List<(u8, u16, u8)>) {
+  injections =
+    rows.map(((known, area, standard)) => calibrant("{known}e-1", "{area}", "{standard}"))
+  :fitted(line) = calibrate(injections) else return
+  var plain = Fraction.of(0), weighted = Fraction.of(0)
+  for (known, area, standard) in rows {
+    if standard == 0 or (area == 0 and known > 0) { continue }
+    (x, y) = (number("{known}e-1"), Fraction.of(area).over(Fraction.of(standard)))
+    residual = y.minus(line.slope.times(x).plus(line.intercept))
+    plain = plain.plus(residual)
+    weighted = weighted.plus(residual.times(x))
+    expect not x.is_below(line.low) and not line.high.is_below(x)
+  }
+
+  expect plain.equals(Fraction.of(0)) and weighted.equals(Fraction.of(0))
+}
