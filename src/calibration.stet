@@ -92,7 +92,17 @@ fn range_of(points: [Point]) -> (Fraction, Fraction)? {
 
 // Returns the concentration at which the line has this ratio, even if that's outside the range.
 pub fn Line.concentration(self, ratio: Fraction) -> Fraction {
+  claim @has_ratio_at(result, ratio.top(), ratio.bottom())
+
   ratio.minus(@intercept).over(@slope)
+}
+
+// Whether slope * concentration + intercept == top / bottom, with the denominators cleared.
+pub spec fn Line.has_ratio_at(self, concentration: Fraction, top: Int, bottom: Int) -> Bool {
+  line_top = @slope.top() * concentration.top() * @intercept.bottom()
+    + @intercept.top() * @slope.bottom() * concentration.bottom()
+  line_bottom = @slope.bottom() * concentration.bottom() * @intercept.bottom()
+  line_top * bottom == top * line_bottom
 }
 
 pub spec fn Line.covers(self, concentration: Fraction) -> Bool {

@@ -1,0 +1,59 @@
+// Turns one injection's areas into a concentration, before any control is considered.
+import ./calibration { Calibration, FitProblem, Line }
+import ./fraction { Fraction, at_most }
+import ./injection { Injection }
+
+// Why an injection's areas give no concentration at all.
+pub type Unreadable = no_standard | no_line(FitProblem) | no_peak
+
+// A value outside the range is kept only so that a control can be judged by it.
+pub type Reading =
+  | in_range(Fraction)
+  | too_low(Fraction)
+  | too_high(Fraction)
+  | unreadable(Unreadable)
+
+// Whether the line has area / standard_area at this concentration.
+pub spec fn is_on_line(line: Line, concentration: Fraction, injection: Injection) -> Bool {
+  line.has_ratio_at(
+    concentration,
+    injection.area.top() * injection.standard_area.bottom(),
+    injection.area.bottom() * injection.standard_area.top(),
+  )
+}
+
+pub spec fn is_reading_of(
+  reading: Reading,
+  injection: Injection,
+  calibration: Calibration,
+) -> Bool {
+  if injection.standard_area.top() <= 0 { return reading == :unreadable(:no_standard) }
+  match calibration {
+    :unfit(problem) => reading == :unreadable(:no_line(problem))
+    :fitted(_) if injection.area.top() <= 0 => reading == :unreadable(:no_peak)
+    :fitted(line) => match reading {
+      :in_range(value) => is_on_line(line, value, injection) and line.covers(value)
+      :too_low(value) => is_on_line(line, value, injection) and not at_most(line.low, value)
+      :too_high(value) => is_on_line(line, value, injection) and not at_most(value, line.high)
+      :unreadable(_) => false
+    }
+  }
+}
+
+pub fn measure(injection: Injection, calibration: Calibration) -> Reading {
+  claim is_reading_of(result, injection, calibration)
+
+  ratio = injection.ratio() else return :unreadable(:no_standard)
+  match calibration {
+    :unfit(problem) => :unreadable(:no_line(problem))
+    // A line with a negative intercept would otherwise find a compound that isn't there.
+    :fitted(_) if not injection.has_peak() => :unreadable(:no_peak)
+    :fitted(line) => place_in_range(line.concentration(ratio), line)
+  }
+}
+
+fn place_in_range(take value: Fraction, line: Line) -> Reading {
+  if value.is_below(line.low) { return :too_low(value) }
+  if line.high.is_below(value) { return :too_high(value) }
+  :in_range(value)
+}
