@@ -1,0 +1,109 @@
+// Decides whether a control passes, and finds the controls on each side of an injection.
+import ./fraction { Fraction }
+import ./injection { Injection }
+import ./reading { Reading }
+
+// Whether |value - known| <= known * percent / 100, with the denominators cleared.
+pub spec fn is_within(value: Fraction, known: Fraction, percent: Fraction) -> Bool {
+  error = 100 * (value.top() * known.bottom() - known.top() * value.bottom()) * percent.bottom()
+  allowed = known.top() * percent.top() * value.bottom()
+  -allowed <= error <= allowed
+}
+
+pub spec fn reads_within(reading: Reading, known: Fraction, percent: Fraction) -> Bool {
+  reading is :in_range(value) | :too_low(value) | :too_high(value)
+    and is_within(value, known, percent)
+}
+
+pub fn passes(reading: Reading, known: Fraction, tolerance_percent: Fraction) -> Bool {
+  claim result == reads_within(reading, known, tolerance_percent)
+
+  match reading {
+    :in_range(value) | :too_low(value) | :too_high(value) =>
+      is_close(value, known, tolerance_percent)
+    :unreadable(_) => false
+  }
+}
+
+fn is_close(value: Fraction, known: Fraction, percent: Fraction) -> Bool {
+  claim result == is_within(value, known, percent)
+
+  error = value.minus(known).abs().times(Fraction.of(100))
+  allowed = known.times(percent)
+
+  // The comparison has known's denominator on both sides, and `is_within` doesn't.
+  spec left = error.top() * percent.bottom()
+  spec right = allowed.top() * value.bottom()
+  prove error.top() * allowed.bottom() == left * known.bottom()
+  prove allowed.top() * error.bottom() == right * known.bottom()
+  proof positive_factor_keeps_order(left, right, known.bottom())
+  spec difference = value.top() * known.bottom() - known.top() * value.bottom()
+  spec signed = 100 * difference * percent.bottom()
+  proof positive_factor_keeps_order(0, 100 * difference, percent.bottom())
+  prove left == if difference >= 0 { signed } else { -signed }
+  prove left == max(signed, -signed)
+  prove is_within(value, known, percent) == (-right <= signed <= right)
+
+  not allowed.is_below(error)
+}
+
+proof fn positive_factor_keeps_order(a: Int, b: Int, factor: Int) {
+  require factor > 0
+  claim (a * factor <= b * factor) == (a <= b)
+}
+
+pub spec fn has_no_control(injections: [Injection], from: Int, to: Int) -> Bool {
+  every at, injection in injections {
+    if from <= at < to { injection.role is not :control(_) }
+  }
+}
+
+pub spec fn is_nearest_before(injections: [Injection], at: Int, found: Size?) -> Bool {
+  control = found else return has_no_control(injections, 0, at)
+  control < at <= injections.size
+    and injections[control].role is :control(_)
+    and has_no_control(injections, control + 1, at)
+}
+
+pub spec fn is_nearest_after(injections: [Injection], at: Int, found: Size?) -> Bool {
+  control = found else return has_no_control(injections, at + 1, injections.size)
+  at < control < injections.size
+    and injections[control].role is :control(_)
+    and has_no_control(injections, at + 1, control)
+}
+
+// Returns, for each injection, the position of the nearest control before it.
+pub fn nearest_before(injections: [Injection]) -> List<Size?> {
+  claim result.size == injections.size
+  claim every at, found in result { is_nearest_before(injections, at, found) }
+
+  var positions = List<Size?>(), latest: Size? = none
+  for at, injection in injections {
+    invariant positions.size == at and is_nearest_before(injections, at, latest)
+    invariant every done, found in positions { is_nearest_before(injections, done, found) }
+
+    positions.push(latest)
+    if injection.role is :control(_) { latest = at }
+  }
+
+  positions
+}
+
+// Returns, for each injection, the position of the nearest control after it.
+pub fn nearest_after(injections: [Injection]) -> List<Size?> {
+  claim result.size == injections.size
+  claim every at, found in result { is_nearest_after(injections, at, found) }
+
+  var positions = List<Size?>.filled(injections.size, none), next: Size? = none
+  for at, injection in reverse injections {
+    invariant positions.size == injections.size and is_nearest_after(injections, at - 1, next)
+    invariant every done in at..injections.size {
+      is_nearest_after(injections, done, positions[done])
+    }
+
+    positions[at] = next
+    if injection.role is :control(_) { next = at }
+  }
+
+  positions
+}
