@@ -1,0 +1,103 @@
+// Quantifies one compound across a whole run.
+import ./calibration { Calibration, calibrate, is_calibrated_at }
+import ./controls { has_no_control, reads_within }
+import ./finding { Bracket, Finding }
+import ./fraction { Fraction }
+import ./injection { Injection }
+import ./reading { Reading, is_on_line, measure }
+
+// There's one finding for each injection, in the same order.
+pub data Analysis { calibration: Calibration, findings: List<Finding> }
+
+// Whether the nearest controls before and after a position both passed.
+pub spec fn is_bracketed(injections: [Injection], findings: [Finding], at: Int) -> Bool {
+  has_before = any before in 0..at {
+    is_passed_control(injections, findings, before) and has_no_control(injections, before + 1, at)
+  }
+
+  has_after = any after in at + 1..injections.size {
+    is_passed_control(injections, findings, after) and has_no_control(injections, at + 1, after)
+  }
+
+  has_before and has_after
+}
+
+pub spec fn is_passed_control(injections: [Injection], findings: [Finding], at: Int) -> Bool {
+  0 <= at < min(injections.size, findings.size)
+    and injections[at].role is :control(_)
+    and findings[at].status == :passed
+}
+
+pub fn analyze(injections: [Injection], tolerance_percent: Fraction) -> Analysis {
+  claim result.findings.size == injections.size
+
+  // A number needs both peaks, lies on the line, and is between two calibrants.
+  claim every at, injection in injections {
+    if result.findings[at].concentration is some(value) {
+      injection.standard_area.top() > 0
+        and injection.area.top() > 0
+        and result.calibration is :fitted(line)
+        and is_on_line(line, value, injection)
+        and line.covers(value)
+        and is_calibrated_at(injections, line.low)
+        and is_calibrated_at(injections, line.high)
+    }
+  }
+
+  // A control passes exactly when it reads within the tolerance.
+  claim every at, injection in injections {
+    if injection.role is :control(known) {
+      (result.findings[at].status == :passed)
+        == (known is some(level)
+          and reads_within(measure(injection, result.calibration), level, tolerance_percent))
+    }
+  }
+
+  // A sample gets a number exactly when it reads in range, between passing controls.
+  claim every at, injection in injections {
+    if injection.role is :sample {
+      (result.findings[at].concentration is not none)
+        == (measure(injection, result.calibration) is :in_range(_)
+          and is_bracketed(injections, result.findings, at))
+    }
+  }
+
+  // Nobody is given a result, not even "too low", from either side of a control that failed.
+  claim every at, injection in injections {
+    every other, control in injections {
+      if injection.role is :sample
+          and control.role is :control(_)
+          and result.findings[other].status != :passed
+          and has_no_control(injections, min(at, other) + 1, max(at, other)) {
+        result.findings[at].status == :invalid and result.findings[at].concentration is none
+      }
+    }
+  }
+
+  calibration = calibrate(injections)
+  readings = injections.map(injection => measure(injection, calibration))
+  (before, after) = (controls.nearest_before(injections), controls.nearest_after(injections))
+  findings = List.filled_by(injections.size, at => match injections[at].role {
+    :calibrant(known) => finding.of_calibrant(injections[at], known)
+    :control(known) => finding.of_control(readings[at], known, tolerance_percent)
+    :sample => finding.of_sample(
+      readings[at],
+      bracket(before[at], injections, readings, tolerance_percent),
+      bracket(after[at], injections, readings, tolerance_percent),
+    )
+  })
+
+  Analysis { calibration, findings }
+}
+
+fn bracket(
+  nearest: Size?,
+  injections: [Injection],
+  readings: [Reading],
+  tolerance_percent: Fraction,
+) -> Bracket {
+  at = nearest else return :missing
+  is_passed = injections[at].role is :control(some(known))
+    and controls.passes(readings[at], known, tolerance_percent)
+  if is_passed { :passed } else { :failed(at) }
+}
