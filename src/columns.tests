@@ -1,0 +1,25 @@
+fn find_in(header: Str) -> Columns { find(header.split(',').map(heading => Text(heading))) }
+
+test "columns may be in any order and any case" {
+  expect find_in("b KNOWN, Type,Vitamin A Area ,Internal Standard,vial,B area,vitamin a known,")
+    == Columns {
+      vial: 4,
+      role: 1,
+      standard_area: 3,
+      compounds: [
+        CompoundColumns { name: "Vitamin A", area: 2, known: 6 },
+        CompoundColumns { name: "B", area: 5, known: 0 },
+      ],
+    }
+}
+
+test "a column that's missing, repeated or unknown is refused" {
+  start = "vial,type,internal standard"
+  expect find_in("vial,type,a area,a known") fails :missing("internal standard")
+  expect find_in("{start},a area") fails :missing("a known")
+  expect find_in("{start},a area,a known,b known") fails :missing("b area")
+  expect find_in("{start},a area,a known,A Area") fails :repeated("A Area")
+  expect find_in("{start},a area,a known,dilution") fails :unknown("dilution")
+  expect find_in("{start},area,known") fails :unknown("area")
+  expect find_in(start) fails :no_compounds
+}
