@@ -1,0 +1,100 @@
+// Reads a run: a CSV file with a row for each vial, in the order that they were injected.
+import csv
+import unicode
+import ./columns { Columns, HeaderProblem }
+import ./fraction { Fraction }
+import ./injection { Injection, Role }
+import ./numbers
+
+// Every compound has one injection for each vial.
+pub data Compound { name: Text, injections: List<Injection> }
+
+pub data BadFile { message: Text }
+
+type VialType = calibrant | control | sample
+
+pub fn parse(contents: [u8]) -> List<Compound> {
+  text = contents.utf8() else fail BadFile { message: "the file isn't UTF-8 text" }
+  if text.is_blank() { fail BadFile { message: "the file is empty" } }
+  read_compounds(text) catch e {
+    fail match e {
+      csv.ParseError(error) => bad_line(error.line, "{error.kind.message()}")
+      HeaderProblem(problem) => BadFile { message: problem.message() }
+      BadFile(bad) => bad
+    }
+  }
+}
+
+fn read_compounds(text: Str) -> List<Compound> {
+  var reader = csv.named_reader(text, ',')
+  layout = columns.find(reader.names)
+  var compounds = layout.compounds.map(each => Compound { name: each.name, injections: [] })
+  while reader.next() {
+    // Spreadsheets leave rows that have nothing but commas.
+    if reader.row.all(cell => cell.is_blank()) { continue }
+    row = Row { line_number: reader.line, headings: reader.names, cells: reader.row }
+    row.add_to(edit compounds, layout)
+  }
+
+  if compounds[0].injections.is_empty() { fail BadFile { message: "the file has no vials" } }
+  compounds
+}
+
+type Row { line_number: Int, headings: [Text], cells: [Text] }
+
+fn Row.add_to(self, edit compounds: List<Compound>, layout: Columns) {
+  for at, heading in @headings {
+    if unicode.trim(heading).is_empty() and not @cell(at).is_empty() {
+      fail bad_line(@line_number, "\"{@cell(at)}\" is in a column with no heading")
+    }
+  }
+
+  vial_type = VialType.from_name(@cell(layout.role).lower_ascii())
+    else fail @bad_cell(layout.role, "expected calibrant, control or sample")
+  standard_area = @area(layout.standard_area)
+  for at, compound in layout.compounds {
+    compounds[at].injections.push(Injection {
+      line_number: @line_number,
+      vial: @cell(layout.vial),
+      role: @role(vial_type, compound.known),
+      area: @area(compound.area),
+      standard_area,
+    })
+  }
+}
+
+fn Row.role(self, vial_type: VialType, known_column: Size) -> Role {
+  known = @number(known_column)
+  match vial_type {
+    :calibrant => :calibrant(known)
+    :control if known is some(level) and not level.is_positive() => fail @bad_cell(
+      known_column,
+      "expected more than 0, since the tolerance is a percentage of it",
+    )
+    :control => :control(known)
+    // This may be a control with the wrong type, whose failure would go unnoticed.
+    :sample if known is not none => fail @bad_cell(known_column, "expected nothing for a sample")
+    :sample => :sample
+  }
+}
+
+// An empty cell and an area of 0 both mean that there was no peak.
+fn Row.area(self, column: Size) -> Fraction { @number(column) else Fraction.of(0) }
+
+// Returns none if the cell is empty.
+fn Row.number(self, column: Size) -> Fraction? {
+  if @cell(column).is_empty() { return none }
+  number = numbers.parse(@cell(column))
+    else fail @bad_cell(column, "expected a number that's 0 or more, or an empty cell")
+  number
+}
+
+fn Row.cell(self, column: Size) -> Str { unicode.trim(@cells[column]) }
+
+fn Row.bad_cell(self, column: Size, expected: Str) -> BadFile {
+  bad_line(@line_number, "{unicode.trim(@headings[column])} is \"{@cell(column)}\": {expected}")
+}
+
+fn bad_line(line_number: Int, problem: Str) -> BadFile {
+  BadFile { message: "line {line_number}: {problem}" }
+}

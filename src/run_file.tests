@@ -1,0 +1,68 @@
+import tasks
+
+const header = "vial,type,internal standard,a area,a known"
+
+fn describe(injection: Injection) -> Text {
+  role = match injection.role {
+    :calibrant(known) => "calibrant of {known.map(each => numbers.text(each)) else "?"}"
+    :control(known) => "control of {known.map(each => numbers.text(each)) else "?"}"
+    :sample => "sample"
+  }
+
+  areas = "{numbers.text(injection.area)}/{numbers.text(injection.standard_area)}"
+  "{injection.line_number} {injection.vial} {role} {areas}"
+}
+
+fn refusal(contents: [u8]) -> Text {
+  _ = parse(contents) catch e { return e.message }
+  "accepted"
+}
+
+test "each compound gets its own cells from every row" {
+  compounds =
+    parse("{header},b known,b area\nC1,calibrant,10,1,2,3,4\nQC,control,20,5,6,,7\nS,sample,,8,,,")
+  expect compounds.map(each => each.name) == ["a", "b"]
+  expect compounds[0].injections.map(describe)
+    == ["2 C1 calibrant of 2 1/10", "3 QC control of 6 5/20", "4 S sample 8/0"]
+  expect compounds[1].injections.map(describe)
+    == ["2 C1 calibrant of 3 4/10", "3 QC control of ? 7/20", "4 S sample 0/0"]
+}
+
+test "a spreadsheet's export is read" {
+  compounds = parse("\u{feff}{header},\r\n\r\n,,,,,\r\n\"Well, north\", Sample ,1.5E+03, 30 ,,\r\n")
+  expect compounds[0].injections.map(describe) == ["4 Well, north sample 30/1500"]
+}
+
+test "a file with nothing to read is refused" {
+  expect refusal("\n") == "the file is empty"
+  expect refusal([0xff]) == "the file isn't UTF-8 text"
+  expect refusal(header) == "the file has no vials"
+  expect refusal("vial;type\n") == "there's no column \"vial\""
+}
+
+test "a row that can't be understood is refused, with its line" {
+  not_a_number = "expected a number that's 0 or more, or an empty cell"
+  expect refusal("{header}\nS,sample,1,1,\nQ,qc,1,1,1")
+    == "line 3: type is \"qc\": expected calibrant, control or sample"
+  expect refusal("{header}\nS,sample,n.d.,1,")
+    == "line 2: internal standard is \"n.d.\": {not_a_number}"
+  expect refusal("{header}\nS,sample,1,-1,") == "line 2: a area is \"-1\": {not_a_number}"
+  expect refusal("{header}\nQ,control,1,1,x") == "line 2: a known is \"x\": {not_a_number}"
+  expect refusal("{header}\nS,sample,1,1,5")
+    == "line 2: a known is \"5\": expected nothing for a sample"
+  expect refusal("{header}\nQ,control,1,1,0")
+    == "line 2: a known is \"0\": expected more than 0, since the tolerance is a percentage of it"
+  expect refusal("{header},\nS,sample,1,1,,5") == "line 2: \"5\" is in a column with no heading"
+  expect refusal("{header}\n{each("S,sample,1,1", "S,sample,1,1,,", "\"S")}")
+    .starts_with("line 2: ")
+}
+
+test "a damaged file is read or refused, with no panic or hang" (position: u16, new_byte: u8?) {
+  var input = copy "{header}\n\"C,1\",calibrant,1e3,2.5,1\nQ,control,9,8,7\nS,sample,,1,\n".bytes
+  at = Int(position) % input.size
+  if new_byte is some(byte) { input[at] = byte } else { input.truncate(at) }
+  _ = tasks.isolated(
+    limits: tasks.Limits { cpu: :total(1s), memory: 1 << 28 },
+    () => refusal(input),
+  )
+}
