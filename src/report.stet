@@ -1,0 +1,86 @@
+// Puts a compound's findings into words.
+import printf
+import unicode
+import ./analysis { Analysis }
+import ./calibration { Calibration, FitProblem }
+import ./finding { Cause, Finding }
+import ./injection { Injection }
+import ./numbers
+import ./run_file { Compound }
+
+const headings: List<Text> = ["line", "vial", "type", "known", "concentration", "status", "cause"]
+
+// Returns a line about the calibration, and then a table with a row for each vial.
+pub fn as_table(compound: Compound, analysis: Analysis) -> Text {
+  title = printf.replace_control_chars("{compound.name}: {calibration_text(analysis.calibration)}")
+  body = unicode.format_table([headings] + rows(compound, analysis), [
+    :right,
+    :left,
+    :left,
+    :right,
+    :right,
+  ])
+  "{title}\n{body}"
+}
+
+fn rows(compound: Compound, analysis: Analysis) -> List<List<Text>> {
+  var cells = List<List<Text>>()
+  for at, injection in compound.injections {
+    found = analysis.findings[at]
+    (vial_type, known) = match injection.role {
+      :calibrant(known) => ("calibrant", known)
+      :control(known) => ("control", known)
+      :sample => ("sample", none)
+    }
+
+    cells.push([
+      "{injection.line_number}",
+      injection.vial,
+      vial_type,
+      known.map(level => numbers.exact_text(level)) else "",
+      concentration_text(found, analysis.calibration),
+      found.status.label,
+      found.causes.map(cause => cause_text(cause, compound.injections)).join("; "),
+    ])
+  }
+
+  cells
+}
+
+fn concentration_text(found: Finding, calibration: Calibration) -> Text {
+  value = found.concentration else return ""
+  :fitted(line) = calibration else panic("a concentration comes from a line")
+  numbers.text_within(value, line.low, line.high)
+}
+
+fn calibration_text(calibration: Calibration) -> Text {
+  match calibration {
+    :unfit(problem) => no_line_text(problem)
+    :fitted(line) => {
+      sign = if line.intercept.numerator.negative { "-" } else { "+" }
+      (slope, intercept) = (numbers.text(line.slope), numbers.text(line.intercept.abs()))
+      range = "{numbers.exact_text(line.low)} to {numbers.exact_text(line.high)}"
+      "ratio = {slope} * concentration {sign} {intercept}, calibrated from {range}"
+    }
+  }
+}
+
+table no_line_text(problem: FitProblem) -> Str {
+  :too_few_levels => "no calibration (fewer than two usable calibrant levels)"
+  :not_rising     => "no calibration (the calibrants' line doesn't rise)"
+}
+
+fn cause_text(cause: Cause, injections: [Injection]) -> Text {
+  match cause {
+    :unreadable(:no_standard) => "no internal standard peak"
+    :unreadable(:no_line(problem)) => no_line_text(problem)
+    :unreadable(:no_peak) => "no peak"
+    :too_low => "too low for the calibrated range"
+    :too_high => "too high for the calibrated range"
+    :no_known => "no known concentration"
+    :outside_tolerance => "outside the tolerance"
+    :no_control(side) => "no control {side.name} it"
+    :control_failed(side, at) =>
+      "control {side.name} it failed ({injections[at].vial}, line {injections[at].line_number})"
+  }
+}
