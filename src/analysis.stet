@@ -90,6 +90,14 @@ pub fn analyze(injections: [Injection], tolerance_percent: Fraction) -> Analysis
   Analysis { calibration, findings }
 }
 
+pub fn Analysis.withholds_a_sample(self, injections: [Injection]) -> Bool {
+  for at, injection in injections {
+    if injection.role is :sample and @findings[at].concentration is none { return true }
+  }
+
+  false
+}
+
 fn bracket(
   nearest: Size?,
   injections: [Injection],
