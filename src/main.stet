@@ -1,4 +1,4 @@
-// quantify FILE --tolerance PERCENT
+// quantify FILE --tolerance PERCENT [--csv]
 import cli
 import io
 import system
@@ -20,6 +20,7 @@ const output_lost: u8 = 3
 data Options {
   file: cli.FileOrDash,
   tolerance: Percent,  // how far a control may read from its known concentration
+  csv: Bool,           // print CSV in place of tables
 }
 
 Options is cli.Cli { file as "FILE", tolerance as "-t --tolerance PERCENT" }
@@ -54,11 +55,16 @@ fn main() -> u8 {
 
   var exit_code: u8 = 0
   io.with_stdout(print => {
+    if options.csv { print(report.csv_header()) }
     for at, compound in compounds {
       analyzed = analyze(compound.injections, options.tolerance.value)
       if analyzed.withholds_a_sample(compound.injections) { exit_code = some_withheld }
-      if at > 0 { print("\n") }
-      print(report.as_table(compound, analyzed))
+      if options.csv {
+        print(report.as_csv(compound, analyzed))
+      } else {
+        if at > 0 { print("\n") }
+        print(report.as_table(compound, analyzed))
+      }
     }
   }) catch e {
     return report_error(output_lost, "the output is incomplete: {e}")

@@ -41,6 +41,26 @@ test "a control that fails for one compound leaves the others valid" with scenar
   })
 }
 
+test "--csv prints the same rows under one header" with scenarios {
+  stdout = """
+    compound,line,vial,type,known,concentration,status,cause
+    a,2,C1,calibrant,1,,used,
+    a,3,C2,calibrant,10,,used,
+    a,4,Q,control,5,5,pass,
+    a,5,S,sample,,2.5,valid,
+    a,6,Q,control,5,5,pass,
+    b,2,C1,calibrant,1,,used,
+    b,3,C2,calibrant,10,,used,
+    b,4,Q,control,5,5,pass,
+    b,5,S,sample,,,invalid,"control after it failed (Q, line 6)"
+    b,6,Q,control,5,5.5,fail,outside the tolerance
+
+    """
+  with_tool(() => {
+    expect run_command("run.csv -t 5 --csv") == CommandResult { exit_code: 1, stdout }
+  })
+}
+
 test "the exit code is 0 when every sample has its numbers" with scenarios {
   with_tool(() => { expect run_command("run.csv --tolerance 10").exit_code == 0 })
 }

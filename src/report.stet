@@ -1,4 +1,5 @@
 // Puts a compound's findings into words.
+import csv
 import printf
 import unicode
 import ./analysis { Analysis }
@@ -21,6 +22,15 @@ pub fn as_table(compound: Compound, analysis: Analysis) -> Text {
     :right,
   ])
   "{title}\n{body}"
+}
+
+pub fn csv_header() -> Text { "compound,{headings.join(",")}\n" }
+
+// Returns the table's rows, each with the compound's name. No cell can run as a formula.
+pub fn as_csv(compound: Compound, analysis: Analysis) -> Text {
+  var writer = csv.Writer.for_people(',', line_ending: :lf)
+  for row in rows(compound, analysis) { writer.write_row([compound.name] + row) }
+  writer.take_text()
 }
 
 fn rows(compound: Compound, analysis: Analysis) -> List<List<Text>> {

@@ -68,3 +68,9 @@ test "a name can't add a row or control the terminal" {
   shown = table_for("\"S\n3 \u{1b}[2K\",sample,1,1,")
   expect shown.lines().size == 3 and not shown.contains("\u{1b}")
 }
+
+test "a name in the CSV can't run as a formula" {
+  compounds = run_file.parse("vial,type,internal standard,a area,a known\n=A1,calibrant,1,1,1")
+  expect csv.rows(as_csv(compounds[0], analyze(compounds[0].injections, number("10"))), ',')
+    == [["a", "2", "'=A1", "calibrant", "1", "", "used", ""]]
+}
