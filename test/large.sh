@@ -1,0 +1,35 @@
+#!/bin/sh
+# Runs the built program on a run far longer than a lab's: 10 calibrants and 20,001 other vials,
+# with 5 compounds. Every tenth vial is a control, and one control fails for the first compound.
+set -eu
+
+awk 'function row(name, type, known, level,   standard, c, area) {
+  standard = 50000 + (rows++ * 37) % 1000
+  printf "%s,%s,%d", name, type, standard
+  for (c = 1; c <= 5; c++) {
+    area = standard * level * c / 50
+    if (name == "V10000" && c == 1) area *= 2
+    printf ",%.3f,%s", area, known
+  }
+  print ""
+}
+BEGIN {
+  printf "vial,type,internal standard"
+  for (c = 1; c <= 5; c++) printf ",c%d area,c%d known", c, c
+  print ""
+  for (i = 1; i <= 10; i++) row("C" i, "calibrant", i * 10, i * 10)
+  for (i = 0; i <= 20000; i++) {
+    if (i % 10 == 0) row("V" i, "control", 50, 50); else row("V" i, "sample", "", 11 + i % 80)
+  }
+}' > run.csv
+
+code=0
+"$PROGRAM" run.csv --tolerance 15 --csv > out || code=$?
+test "$code" = 1
+
+awk -F, 'NR > 1 { count[$7]++ } END { for (status in count) print status, count[status] }' out |
+  sort > counts
+printf 'fail 1\ninvalid 18\npass 10004\nused 50\nvalid 89982\n' | diff - counts
+
+# Each sample reads as the concentration that its areas were made from.
+awk -F, '$7 == "valid" && $6 != 11 + substr($3, 2) % 80 { print "wrong:", $0; exit 1 }' out
