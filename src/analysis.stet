@@ -62,6 +62,16 @@ pub fn analyze(injections: [Injection], tolerance_percent: Fraction) -> Analysis
     }
   }
 
+  // A sample has a cause exactly when it has no number, and says so if it's out of range.
+  claim every at, injection in injections {
+    if injection.role is :sample {
+      found = result.findings[at]
+      (found.concentration is none) == (found.causes.size > 0)
+        and (found.concentration is none) == (found.status != :valid)
+        and finding.marks_range(found, measure(injection, result.calibration))
+    }
+  }
+
   // Nobody is given a result, not even "too low", from either side of a control that failed.
   claim every at, injection in injections {
     every other, control in injections {
