@@ -34,15 +34,11 @@ fn is_close(value: Fraction, known: Fraction, percent: Fraction) -> Bool {
   // The comparison has known's denominator on both sides, and `is_within` doesn't.
   spec left = error.top() * percent.bottom()
   spec right = allowed.top() * value.bottom()
-  prove error.top() * allowed.bottom() == left * known.bottom()
-  prove allowed.top() * error.bottom() == right * known.bottom()
   proof positive_factor_keeps_order(left, right, known.bottom())
   spec difference = value.top() * known.bottom() - known.top() * value.bottom()
   spec signed = 100 * difference * percent.bottom()
   proof positive_factor_keeps_order(0, 100 * difference, percent.bottom())
   prove left == if difference >= 0 { signed } else { -signed }
-  prove left == max(signed, -signed)
-  prove is_within(value, known, percent) == (-right <= signed <= right)
 
   not allowed.is_below(error)
 }
@@ -79,9 +75,6 @@ pub fn nearest_before(injections: [Injection]) -> List<Size?> {
 
   var positions = List<Size?>(), latest: Size? = none
   for at, injection in injections {
-    invariant positions.size == at and is_nearest_before(injections, at, latest)
-    invariant every done, found in positions { is_nearest_before(injections, done, found) }
-
     positions.push(latest)
     if injection.role is :control(_) { latest = at }
   }
@@ -97,9 +90,6 @@ pub fn nearest_after(injections: [Injection]) -> List<Size?> {
   var positions = List<Size?>.filled(injections.size, none), next: Size? = none
   for at, injection in reverse injections {
     invariant positions.size == injections.size and is_nearest_after(injections, at - 1, next)
-    invariant every done in at..injections.size {
-      is_nearest_after(injections, done, positions[done])
-    }
 
     positions[at] = next
     if injection.role is :control(_) { next = at }
