@@ -13,4 +13,18 @@
 4. A control passes exactly when it reads within the analyst's tolerance.
 5. Every rejection states its cause, and a sample with nothing against it is never withheld.
 6. A number is what the calibrants' line gives for that vial's own ratio.
-7. A file that can't be understood gives no results at all. No row or column is skipped or guessed at.
+7. A file that can't be understood gives no results at all. Nothing in it is skipped or guessed at.
+
+## Other rules
+- All of a compound's calibrants make one line, wherever they are in the run. Calibrants need no controls around them, and don't count as controls.
+- A line needs usable calibrants at two or more concentrations, and has to rise. Without one, that compound's controls fail and its samples are invalid.
+- A calibrant is also left out for a compound if it has no known concentration, or has no peak although its concentration is above 0.
+- A sample with no peak for a compound is too low, whatever the line gives for a ratio of 0. A control with no peak fails.
+- A sample that's out of range and also lacks a passing control has the status invalid, since "too low" could be taken for a trusted result. Its causes list both.
+- A control's reading is shown if it's inside the range, even if the control fails.
+- Decisions use the exact value. It's printed to six significant digits, with a tie going to the even digit and no trailing zeros, or to more digits if six would round it out of the range.
+- A number in the file is 0 or more, has a decimal point and not a comma, and may have an exponent from -999 to 999.
+- The file is UTF-8. Columns may be in any order, headings and types in any case, and spaces around a cell are ignored. So are blank rows, and empty columns with no heading. Any other column is refused.
+- A file is refused if it has no vials, if a sample has a known concentration, or if a control's is 0.
+- Vials may share a name. The report tells them apart by their line in the file.
+- In `--csv` output, a name that a spreadsheet would run as a formula gets a ' in front.
