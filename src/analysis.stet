@@ -72,6 +72,24 @@ pub fn analyze(injections: [Injection], tolerance_percent: Fraction) -> Analysis
     }
   }
 
+  // A sample's status follows from its reading and its controls.
+  claim every at, injection in injections {
+    if injection.role is :sample {
+      finding.is_sample_status(
+        result.findings[at].status,
+        measure(injection, result.calibration),
+        is_bracketed(injections, result.findings, at),
+      )
+    }
+  }
+
+  // A vial whose internal standard is missing is never taken to have told us anything.
+  claim every at, injection in injections {
+    if injection.standard_area.top() <= 0 {
+      result.findings[at].status is :invalid | :failed | :left_out
+    }
+  }
+
   // Nobody is given a result, not even "too low", from either side of a control that failed.
   claim every at, injection in injections {
     every other, control in injections {

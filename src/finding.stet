@@ -41,6 +41,7 @@ pub type Bracket = passed | failed(position: Size) | missing
 
 pub fn of_calibrant(injection: Injection, known: Fraction?) -> Finding {
   claim result.concentration is none
+  claim if injection.standard_area.top() <= 0 { result.status == :left_out }
 
   if calibration.point(injection) is not none {
     return Finding { status: :used, concentration: none, causes: [] }
@@ -82,9 +83,7 @@ pub fn of_sample(reading: Reading, before: Bracket, after: Bracket) -> Finding {
     == (reading is :in_range(_) and before == :passed and after == :passed)
   claim if result.concentration is some(value) { reading == :in_range(value) }
   claim marks_range(result, reading)
-
-  // "Too low" is a result that people act on, so it needs passing controls just as a number does.
-  claim if result.status != :invalid { before == :passed and after == :passed }
+  claim is_sample_status(result.status, reading, before == :passed and after == :passed)
 
   bracket_causes = before.causes(:before) + after.causes(:after)
   causes = causes_of(reading) + bracket_causes
@@ -100,6 +99,17 @@ pub fn of_sample(reading: Reading, before: Bracket, after: Bracket) -> Finding {
   }
 
   Finding { status, concentration: number_of(reading), causes }
+}
+
+// "Too low" is a result that people act on, so it needs passing controls just as a number does.
+pub spec fn is_sample_status(status: Status, reading: Reading, is_bracketed: Bool) -> Bool {
+  match status {
+    :valid => is_bracketed and reading is :in_range(_)
+    :too_low => is_bracketed and reading is :too_low(_) | :unreadable(:no_peak)
+    :too_high => is_bracketed and reading is :too_high(_)
+    :invalid => not is_bracketed or reading is :unreadable(:no_standard) | :unreadable(:no_line(_))
+    :passed | :failed | :used | :left_out => false
+  }
 }
 
 pub spec fn marks_range(finding: Finding, reading: Reading) -> Bool {
