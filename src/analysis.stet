@@ -1,5 +1,5 @@
 // Quantifies one compound across a whole run.
-import ./calibration { Calibration, calibrate, is_calibrated_at }
+import ./calibration { Calibration, calibrate, is_calibrated_at, is_usable }
 import ./controls { has_no_control, reads_within }
 import ./finding { Bracket, Finding }
 import ./fraction { Fraction }
@@ -31,7 +31,15 @@ pub spec fn is_passed_control(injections: [Injection], findings: [Finding], at: 
 pub fn analyze(injections: [Injection], tolerance_percent: Fraction) -> Analysis {
   claim result.findings.size == injections.size
 
-  // A number needs both peaks, lies on the line, and is between two calibrants.
+  // The range is that of the usable calibrants, which are the ones that are reported as used.
+  claim if result.calibration is :fitted(line) { line.has_range_of(injections) }
+  claim every at, injection in injections {
+    if injection.role is :calibrant(_) {
+      result.findings[at].status == if is_usable(injection) { :used } else { :left_out }
+    }
+  }
+
+  // A number needs both peaks, lies on the line, and is between two usable calibrants.
   claim every at, injection in injections {
     if result.findings[at].concentration is some(value) {
       injection.standard_area.top() > 0

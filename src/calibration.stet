@@ -1,5 +1,5 @@
 // Fits a straight line to a compound's calibrants, by unweighted least squares.
-import ./fraction { Fraction, at_most }
+import ./fraction { Fraction, at_most, at_most_chains }
 import ./injection { Injection }
 
 // ratio = slope * concentration + intercept. The calibrated range is `low` to `high`, with both
@@ -17,11 +17,17 @@ pub type Calibration = fitted(Line) | unfit(FitProblem)
 
 pub data Point { known: Fraction, ratio: Fraction }
 
+// Whether an injection is a calibrant that belongs in the line and the range.
+pub spec fn is_usable(injection: Injection) -> Bool {
+  injection.role is :calibrant(some(known))
+    and injection.standard_area.top() > 0
+    and (injection.area.top() > 0 or known.top() <= 0)
+}
+
 // Returns what an injection adds to the fit, which is none unless it's a usable calibrant.
 pub fn point(injection: Injection) -> Point? {
-  claim if result is some(used) {
-    injection.role == :calibrant(used.known) and injection.standard_area.top() > 0
-  }
+  claim (result is not none) == is_usable(injection)
+  claim if result is some(used) { injection.role == :calibrant(used.known) }
 
   :calibrant(some(known)) = injection.role else return none
 
@@ -31,26 +37,26 @@ pub fn point(injection: Injection) -> Point? {
 }
 
 pub spec fn is_calibrated_at(injections: [Injection], level: Fraction) -> Bool {
-  any injection in injections {
-    injection.role is :calibrant(some(known))
-      and known == level
-      and injection.standard_area.top() > 0
-  }
+  any injection in injections { is_usable(injection) and injection.role == :calibrant(level) }
+}
+
+// Whether the range runs from the lowest usable calibrant to the highest, and no further.
+pub spec fn Line.has_range_of(self, injections: [Injection]) -> Bool {
+  is_calibrated_at(injections, @low)
+    and is_calibrated_at(injections, @high)
+    and every injection in injections {
+      if is_usable(injection) and injection.role is :calibrant(some(known)) { @covers(known) }
+    }
 }
 
 pub fn calibrate(injections: [Injection]) -> Calibration {
-  // Each end of the range is the concentration of a calibrant that had its internal standard.
-  claim if result is :fitted(line) {
-    is_calibrated_at(injections, line.low) and is_calibrated_at(injections, line.high)
-  }
+  claim if result is :fitted(line) { line.has_range_of(injections) }
 
   fit(injections.filter_map(injection => point(injection)))
 }
 
 fn fit(points: [Point]) -> Calibration {
-  claim if result is :fitted(line) {
-    points.any(each => each.known == line.low) and points.any(each => each.known == line.high)
-  }
+  claim if result is :fitted(line) { is_range_of(points, line.low, line.high) }
 
   (low, high) = range_of(points) else return :unfit(:too_few_levels)
   count = Fraction.of(points.size)
@@ -74,15 +80,36 @@ fn total(points: [Point], term: fn(Point) -> Fraction) -> Fraction {
   sum
 }
 
+spec fn is_range_of(points: [Point], low: Fraction, high: Fraction) -> Bool {
+  points.any(each => each.known == low)
+    and points.any(each => each.known == high)
+    and every each in points { at_most(low, each.known) and at_most(each.known, high) }
+}
+
 // Returns the lowest and the highest concentration.
 fn range_of(points: [Point]) -> (Fraction, Fraction)? {
-  claim if result is some((low, high)) {
-    points.any(each => each.known == low) and points.any(each => each.known == high)
-  }
+  claim (result is none) == points.is_empty()
+  claim if result is some((low, high)) { is_range_of(points, low, high) }
 
   if points.is_empty() { return none }
   var lowest = 0, highest = 0
   for at, each in points {
+    invariant 0 <= lowest < points.size and 0 <= highest < points.size
+    invariant every done in 0..at { at_most(points[lowest].known, points[done].known) }
+    invariant every done in 0..at { at_most(points[done].known, points[highest].known) }
+
+    prove every done in 0..at {
+      if at_most(each.known, points[lowest].known) { at_most(each.known, points[done].known) }
+    } by {
+      at_most_chains(each.known, points[lowest].known, points[done].known)
+    }
+
+    prove every done in 0..at {
+      if at_most(points[highest].known, each.known) { at_most(points[done].known, each.known) }
+    } by {
+      at_most_chains(points[done].known, points[highest].known, each.known)
+    }
+
     if each.known.is_below(points[lowest].known) { lowest = at }
     if points[highest].known.is_below(each.known) { highest = at }
   }

@@ -41,7 +41,7 @@ pub type Bracket = passed | failed(position: Size) | missing
 
 pub fn of_calibrant(injection: Injection, known: Fraction?) -> Finding {
   claim result.concentration is none
-  claim if injection.standard_area.top() <= 0 { result.status == :left_out }
+  claim result.status == if calibration.is_usable(injection) { :used } else { :left_out }
 
   if calibration.point(injection) is not none {
     return Finding { status: :used, concentration: none, causes: [] }
