@@ -1,7 +1,7 @@
 // Quantifies one compound across a whole run.
 import ./calibration { Calibration, calibrate, is_calibrated_at, is_usable }
-import ./controls { has_no_control, reads_within }
-import ./finding { Bracket, Finding }
+import ./controls { has_no_control, is_nearest_after, is_nearest_before, reads_within }
+import ./finding { Bracket, Cause, Finding }
 import ./fraction { Fraction }
 import ./injection { Injection }
 import ./reading { Reading, is_on_line, measure }
@@ -26,6 +26,29 @@ pub spec fn is_passed_control(injections: [Injection], findings: [Finding], at: 
   0 <= at < min(injections.size, findings.size)
     and injections[at].role is :control(_)
     and findings[at].status == :passed
+}
+
+// Whether a cause is true of the sample at a position.
+pub spec fn is_sample_fault(
+  cause: Cause,
+  reading: Reading,
+  injections: [Injection],
+  findings: [Finding],
+  at: Int,
+) -> Bool {
+  match cause {
+    :no_control(:before) => has_no_control(injections, 0, at)
+    :no_control(:after) => has_no_control(injections, at + 1, injections.size)
+    :control_failed(:before, control) =>
+      is_nearest_before(injections, at, control) and has_failed(findings, control)
+    :control_failed(:after, control) =>
+      is_nearest_after(injections, at, control) and has_failed(findings, control)
+    else => finding.is_reading_fault(cause, reading)
+  }
+}
+
+pub spec fn has_failed(findings: [Finding], at: Size) -> Bool {
+  at < findings.size and findings[at].status == :failed
 }
 
 pub fn analyze(injections: [Injection], tolerance_percent: Fraction) -> Analysis {
@@ -56,8 +79,9 @@ pub fn analyze(injections: [Injection], tolerance_percent: Fraction) -> Analysis
   claim every at, injection in injections {
     if injection.role is :control(known) {
       (result.findings[at].status == :passed)
-        == (known is some(level)
-          and reads_within(measure(injection, result.calibration), level, tolerance_percent))
+          == (known is some(level)
+            and reads_within(measure(injection, result.calibration), level, tolerance_percent))
+        and result.findings[at].status is :passed | :failed
     }
   }
 
@@ -88,6 +112,18 @@ pub fn analyze(injections: [Injection], tolerance_percent: Fraction) -> Analysis
         measure(injection, result.calibration),
         is_bracketed(injections, result.findings, at),
       )
+    }
+  }
+
+  // Every cause that's given is true, and every cause that's true is given.
+  claim every at, injection in injections {
+    every cause: Cause {
+      reading = measure(injection, result.calibration)
+      result.findings[at].causes.has(cause) == match injection.role {
+        :calibrant(_) => finding.is_calibrant_fault(cause, injection)
+        :control(known) => finding.is_control_fault(cause, reading, known, tolerance_percent)
+        :sample => is_sample_fault(cause, reading, injections, result.findings, at)
+      }
     }
   }
 

@@ -40,8 +40,12 @@ pub type Finding {
 pub type Bracket = passed | failed(position: Size) | missing
 
 pub fn of_calibrant(injection: Injection, known: Fraction?) -> Finding {
+  proved require injection.role == :calibrant(known)
   claim result.concentration is none
   claim result.status == if calibration.is_usable(injection) { :used } else { :left_out }
+  claim every cause: Cause {
+    result.causes.has(cause) == is_calibrant_fault(cause, injection)
+  }
 
   if calibration.point(injection) is not none {
     return Finding { status: :used, concentration: none, causes: [] }
@@ -59,10 +63,15 @@ pub fn of_calibrant(injection: Injection, known: Fraction?) -> Finding {
 }
 
 pub fn of_control(reading: Reading, known: Fraction?, tolerance_percent: Fraction) -> Finding {
+  claim result.status is :passed | :failed
   claim (result.status == :passed)
     == (known is some(level) and controls.reads_within(reading, level, tolerance_percent))
   claim if result.concentration is some(value) { reading == :in_range(value) }
+  claim if reading is :in_range(_) { result.concentration is not none }
   claim marks_range(result, reading)
+  claim every cause: Cause {
+    result.causes.has(cause) == is_control_fault(cause, reading, known, tolerance_percent)
+  }
 
   var causes = causes_of(reading)
   if known is some(level) and controls.passes(reading, level, tolerance_percent) {
@@ -84,6 +93,15 @@ pub fn of_sample(reading: Reading, before: Bracket, after: Bracket) -> Finding {
   claim if result.concentration is some(value) { reading == :in_range(value) }
   claim marks_range(result, reading)
   claim is_sample_status(result.status, reading, before == :passed and after == :passed)
+  claim every cause: Cause {
+    result.causes.has(cause) == match cause {
+      :no_control(:before) => before == :missing
+      :no_control(:after) => after == :missing
+      :control_failed(:before, position) => before == :failed(position)
+      :control_failed(:after, position) => after == :failed(position)
+      else => is_reading_fault(cause, reading)
+    }
+  }
 
   bracket_causes = before.causes(:before) + after.causes(:after)
   causes = causes_of(reading) + bracket_causes
@@ -115,6 +133,37 @@ pub spec fn is_sample_status(status: Status, reading: Reading, is_bracketed: Boo
 pub spec fn marks_range(finding: Finding, reading: Reading) -> Bool {
   finding.causes.has(:too_low) == (reading is :too_low(_))
     and finding.causes.has(:too_high) == (reading is :too_high(_))
+}
+
+pub spec fn is_reading_fault(cause: Cause, reading: Reading) -> Bool {
+  match cause {
+    :unreadable(reason) => reading == :unreadable(reason)
+    :too_low => reading is :too_low(_)
+    :too_high => reading is :too_high(_)
+    else => false
+  }
+}
+
+// A calibrant has one cause at most, which is the first of these that applies.
+pub spec fn is_calibrant_fault(cause: Cause, injection: Injection) -> Bool {
+  if injection.standard_area.top() <= 0 { return cause == :unreadable(:no_standard) }
+  :calibrant(some(known)) = injection.role else return cause == :no_known
+  cause == :unreadable(:no_peak) and injection.area.top() <= 0 and known.top() > 0
+}
+
+pub spec fn is_control_fault(
+  cause: Cause,
+  reading: Reading,
+  known: Fraction?,
+  tolerance_percent: Fraction,
+) -> Bool {
+  match cause {
+    :no_known => known is none
+    :outside_tolerance => known is some(level)
+      and reading is :in_range(value) | :too_low(value) | :too_high(value)
+      and not controls.is_within(value, level, tolerance_percent)
+    else => is_reading_fault(cause, reading)
+  }
 }
 
 fn number_of(reading: Reading) -> Fraction? {
