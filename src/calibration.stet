@@ -1,6 +1,8 @@
 // Fits a straight line to a compound's calibrants, by unweighted least squares.
 import ./fraction { Fraction, at_most, at_most_chains }
 import ./injection { Injection }
+import ./least_squares { ExactPoint, Point, exact_points, is_best_fit }
+import ./rational { Rational }
 
 // ratio = slope * concentration + intercept. The calibrated range is `low` to `high`, with both
 // ends included.
@@ -15,8 +17,6 @@ pub type Line {
 pub type FitProblem = too_few_levels | not_rising
 pub type Calibration = fitted(Line) | unfit(FitProblem)
 
-pub data Point { known: Fraction, ratio: Fraction }
-
 // Whether an injection is a calibrant that belongs in the line and the range.
 pub spec fn is_usable(injection: Injection) -> Bool {
   injection.role is :calibrant(some(known))
@@ -24,10 +24,32 @@ pub spec fn is_usable(injection: Injection) -> Bool {
     and (injection.area.top() > 0 or known.top() <= 0)
 }
 
+// Each usable calibrant's known concentration, and its area divided by the internal standard's.
+pub spec fn points_of(injections: [Injection]) -> [ExactPoint] {
+  last = injections.last() else return []
+  rest = points_of(injections[..injections.size - 1])
+  if is_usable(last) and last.role is :calibrant(some(known)) {
+    rest + [ExactPoint { x: rational.of(known), y: exact_ratio(last) }]
+  } else {
+    rest
+  }
+}
+
+spec fn exact_ratio(injection: Injection) -> Rational {
+  require injection.standard_area.top() > 0
+
+  Rational {
+    top: injection.area.top() * injection.standard_area.bottom(),
+    bottom: injection.area.bottom() * injection.standard_area.top(),
+  }
+}
+
 // Returns what an injection adds to the fit, which is none unless it's a usable calibrant.
 pub fn point(injection: Injection) -> Point? {
   claim (result is not none) == is_usable(injection)
-  claim if result is some(used) { injection.role == :calibrant(used.known) }
+  claim if result is some(used) {
+    injection.role == :calibrant(used.known) and rational.of(used.ratio) == exact_ratio(injection)
+  }
 
   :calibrant(some(known)) = injection.role else return none
 
@@ -51,33 +73,36 @@ pub spec fn Line.has_range_of(self, injections: [Injection]) -> Bool {
 
 pub fn calibrate(injections: [Injection]) -> Calibration {
   claim if result is :fitted(line) { line.has_range_of(injections) }
+  claim if result is :fitted(line) {
+    is_best_fit(points_of(injections), line.slope, line.intercept)
+  }
 
-  fit(injections.filter_map(injection => point(injection)))
+  var points = List<Point>()
+  for at, injection in injections {
+    invariant exact_points(points) == points_of(injections[..at])
+    invariant every each in points { is_calibrated_at(injections, each.known) }
+    invariant every done in injections[..at] {
+      if is_usable(done) {
+        any each in points { done.role == :calibrant(each.known) }
+      }
+    }
+
+    if point(injection) is some(used) { points.push(used) }
+  }
+
+  fit(points)
 }
 
 fn fit(points: [Point]) -> Calibration {
   claim if result is :fitted(line) { is_range_of(points, line.low, line.high) }
+  claim if result is :fitted(line) {
+    is_best_fit(exact_points(points), line.slope, line.intercept)
+  }
 
   (low, high) = range_of(points) else return :unfit(:too_few_levels)
-  count = Fraction.of(points.size)
-  sum_x = total(points, each => each.known)
-  sum_y = total(points, each => each.ratio)
-  sum_xx = total(points, each => each.known.times(each.known))
-  sum_xy = total(points, each => each.known.times(each.ratio))
-
-  // This is 0 exactly when the points all have the same concentration.
-  spread = count.times(sum_xx).minus(sum_x.times(sum_x))
-  if not spread.is_positive() { return :unfit(:too_few_levels) }
-
-  slope = count.times(sum_xy).minus(sum_x.times(sum_y)).over(spread)
+  (slope, intercept) = least_squares.solve(points) else return :unfit(:too_few_levels)
   if not slope.is_positive() { return :unfit(:not_rising) }
-  :fitted(Line { slope, intercept: sum_y.minus(slope.times(sum_x)).over(count), low, high })
-}
-
-fn total(points: [Point], term: fn(Point) -> Fraction) -> Fraction {
-  var sum = Fraction.of(0)
-  for each in points { sum = sum.plus(term(each)) }
-  sum
+  :fitted(Line { slope, intercept, low, high })
 }
 
 spec fn is_range_of(points: [Point], low: Fraction, high: Fraction) -> Bool {

@@ -1,0 +1,84 @@
+// Finds the straight line that's closest to some points, by unweighted least squares.
+import ./fraction { Fraction }
+import ./rational { Rational }
+import ./whole_fit { Sums, WholeLine, WholePoint, sums_of }
+
+part least_squares_proof
+
+pub data Point { known: Fraction, ratio: Fraction }
+
+pub spec data ExactPoint { x: Rational, y: Rational }
+
+pub spec fn exact_points(points: [Point]) -> [ExactPoint] {
+  points.map(each => ExactPoint { x: rational.of(each.known), y: rational.of(each.ratio) })
+}
+
+// The sum of the squares of the points' distances above or below a line.
+pub spec fn squared_error(points: [ExactPoint], slope: Rational, intercept: Rational) -> Rational {
+  last = points.last() else return rational.whole(0)
+  miss = last.y.minus(slope.times(last.x).plus(intercept))
+  squared_error(points[..points.size - 1], slope, intercept).plus(miss.times(miss))
+}
+
+// Whether no other line has a smaller squared error.
+pub spec fn is_best_fit(points: [ExactPoint], slope: Fraction, intercept: Fraction) -> Bool {
+  opaque
+  error = squared_error(points, rational.of(slope), rational.of(intercept))
+  every other_slope: Rational {
+    every other_intercept: Rational {
+      error.is_at_most(squared_error(points, other_slope, other_intercept))
+    }
+  }
+}
+
+// Returns the slope and the intercept, or none unless the points have two concentrations.
+pub fn solve(points: [Point]) -> (Fraction, Fraction)? {
+  claim if result is some((slope, intercept)) {
+    is_best_fit(exact_points(points), slope, intercept)
+  }
+
+  spec exact = exact_points(points)
+  count = Fraction.of(points.size)
+  sums = add_up(points)
+
+  // This is 0 exactly when the points all have the same concentration.
+  spread = moment(count, sums.xx, sums.x, sums.x)
+  prove rational.of(spread) == spread_of(exact)
+  if not spread.is_positive() { return none }
+
+  rise = moment(count, sums.xy, sums.x, sums.y)
+  prove rational.of(rise) == rise_of(exact)
+  slope = rise.over(spread)
+  intercept = sums.y.minus(slope.times(sums.x)).over(count)
+  proof formulas_give_best_fit(exact, slope, intercept)
+  (slope, intercept)
+}
+
+fn moment(count: Fraction, sum_ab: Fraction, sum_a: Fraction, sum_b: Fraction) -> Fraction {
+  claim rational.of(result)
+    == moment_of(rational.of(count), rational.of(sum_ab), rational.of(sum_a), rational.of(sum_b))
+
+  count.times(sum_ab).minus(sum_a.times(sum_b))
+}
+
+// x is the known concentration, and y is the ratio.
+type PointSums { x: Fraction, y: Fraction, xx: Fraction, xy: Fraction }
+
+fn add_up(points: [Point]) -> PointSums {
+  claim result.exact() == totals_of(exact_points(points))
+
+  zero = Fraction.of(0)
+  var sums = PointSums { x: zero, y: zero, xx: zero, xy: zero }
+  for at, each in points {
+    invariant sums.exact() == totals_of(exact_points(points)[..at])
+
+    sums = PointSums {
+      x: sums.x.plus(each.known),
+      y: sums.y.plus(each.ratio),
+      xx: sums.xx.plus(each.known.times(each.known)),
+      xy: sums.xy.plus(each.known.times(each.ratio)),
+    }
+  }
+
+  sums
+}

@@ -1,0 +1,109 @@
+// The algebra of least squares, for points whose coordinates are whole numbers. None of this is
+// built.
+
+pub spec data WholePoint { x: Int, y: Int }
+
+// y = (slope * x + intercept) / scale
+pub spec data WholeLine { slope: Int, intercept: Int, scale: Int }
+
+pub spec data Sums { count: Int, x: Int, y: Int, xx: Int, xy: Int, yy: Int }
+
+pub spec fn sums_of(points: [WholePoint]) -> Sums {
+  claim result.count == points.size
+
+  last = points.last() else return Sums { count: 0, x: 0, y: 0, xx: 0, xy: 0, yy: 0 }
+  rest = sums_of(points[..points.size - 1])
+  Sums {
+    count: rest.count + 1,
+    x: rest.x + last.x,
+    y: rest.y + last.y,
+    xx: rest.xx + last.x * last.x,
+    xy: rest.xy + last.x * last.y,
+    yy: rest.yy + last.y * last.y,
+  }
+}
+
+pub spec fn Sums.spread(self) -> Int { @count * @xx - @x * @x }
+pub spec fn Sums.rise(self) -> Int { @count * @xy - @x * @y }
+
+// How far a point is above the line, times the line's scale.
+pub spec fn WholeLine.miss(self, point: WholePoint) -> Int {
+  @scale * point.y - (@slope * point.x + @intercept)
+}
+
+pub spec fn WholeLine.squared_error(self, points: [WholePoint]) -> Int {
+  last = points.last() else return 0
+  @squared_error(points[..points.size - 1]) + @miss(last) * @miss(last)
+}
+
+// Whether the line's slope is rise / spread, and it goes through the points' mean.
+pub spec fn WholeLine.solves(self, sums: Sums) -> Bool {
+  @slope * sums.spread() == @scale * sums.rise()
+    and sums.count * @intercept == @scale * sums.y - @slope * sums.x
+}
+
+spec fn WholeLine.error_from(self, sums: Sums) -> Int {
+  @scale * @scale * sums.yy
+    + @slope * @slope * sums.xx
+    + @intercept * @intercept * sums.count
+    - 2 * @scale * @slope * sums.xy
+    - 2 * @scale * @intercept * sums.y
+    + 2 * @slope * @intercept * sums.x
+}
+
+proof fn error_expands(line: WholeLine, points: [WholePoint]) {
+  claim line.squared_error(points) == line.error_from(sums_of(points))
+
+  if points.size > 0 { error_expands(line, points[..points.size - 1]) }
+}
+
+// The part of the error that no line can avoid.
+spec fn Sums.least_error(self) -> Int { @spread() * (@count * @yy - @y * @y) - @rise() * @rise() }
+
+// Completes the square: the rest of the error is two squares, which are 0 for a solution.
+proof fn error_is_least_at_solution(line: WholeLine, sums: Sums) {
+  require sums.spread() > 0
+
+  spec error = sums.count * sums.spread() * line.error_from(sums)
+  spec least = line.scale * line.scale * sums.least_error()
+  claim error >= least
+  claim if line.solves(sums) { error == least }
+
+  tilt = line.slope * sums.spread() - line.scale * sums.rise()
+  shift = sums.count * line.intercept - line.scale * sums.y + line.slope * sums.x
+  prove error == least + tilt * tilt + sums.spread() * (shift * shift)
+  squares_add(error, least, tilt, shift, sums.spread())
+}
+
+proof fn squares_add(total: Int, least: Int, a: Int, b: Int, weight: Int) {
+  require weight > 0, total == least + a * a + weight * (b * b)
+  claim total >= least
+  claim if a == 0 and b == 0 { total == least }
+}
+
+pub proof fn solution_is_best(points: [WholePoint], best: WholeLine, other: WholeLine) {
+  require sums_of(points).spread() > 0, best.solves(sums_of(points))
+  claim best.squared_error(points) * (other.scale * other.scale)
+    <= other.squared_error(points) * (best.scale * best.scale)
+
+  sums = sums_of(points)
+  error_expands(best, points)
+  error_expands(other, points)
+  error_is_least_at_solution(best, sums)
+  error_is_least_at_solution(other, sums)
+  prove sums.count > 0
+  compare_to_least(
+    sums.count * sums.spread(),
+    sums.least_error(),
+    best.squared_error(points),
+    best.scale * best.scale,
+    other.squared_error(points),
+    other.scale * other.scale,
+  )
+}
+
+proof fn compare_to_least(factor: Int, least: Int, a: Int, a_scale: Int, b: Int, b_scale: Int) {
+  require factor > 0, a_scale >= 0
+  require factor * a == a_scale * least, factor * b >= b_scale * least
+  claim a * b_scale <= b * a_scale
+}
