@@ -1,10 +1,9 @@
 // Quantifies one compound across a whole run.
-import ./calibration { Calibration, calibrate, is_calibrated_at, is_usable, points_of }
+import ./calibration { Calibration, calibrate, is_calibrated_at, is_fit_of, is_usable, points_of }
 import ./controls { has_no_control, is_nearest_after, is_nearest_before, reads_within }
 import ./finding { Bracket, Cause, Finding }
 import ./fraction { Fraction }
 import ./injection { Injection }
-import ./least_squares { is_best_fit }
 import ./reading { Reading, is_on_line, measure }
 
 // There's one finding for each injection, in the same order.
@@ -55,10 +54,8 @@ pub spec fn has_failed(findings: [Finding], at: Size) -> Bool {
 pub fn analyze(injections: [Injection], tolerance_percent: Fraction) -> Analysis {
   claim result.findings.size == injections.size
 
-  // The line is the least-squares fit to the usable calibrants.
-  claim if result.calibration is :fitted(line) {
-    is_best_fit(points_of(injections), line.slope, line.intercept)
-  }
+  // The line is the least-squares fit to the usable calibrants, or there's a true reason for none.
+  claim is_fit_of(result.calibration, points_of(injections))
 
   // The range is that of the usable calibrants, which are the ones that are reported as used.
   claim if result.calibration is :fitted(line) { line.has_range_of(injections) }

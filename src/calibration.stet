@@ -1,7 +1,7 @@
 // Fits a straight line to a compound's calibrants, by unweighted least squares.
 import ./fraction { Fraction, at_most, at_most_chains }
 import ./injection { Injection }
-import ./least_squares { ExactPoint, Point, exact_points, is_best_fit }
+import ./least_squares { ExactPoint, Point, exact_points, has_two_levels, is_best_fit }
 import ./rational { Rational }
 
 // ratio = slope * concentration + intercept. The calibrated range is `low` to `high`, with both
@@ -71,11 +71,20 @@ pub spec fn Line.has_range_of(self, injections: [Injection]) -> Bool {
     }
 }
 
+// Whether the line is the least-squares fit, or else the reason given for having none is true.
+pub spec fn is_fit_of(calibration: Calibration, points: [ExactPoint]) -> Bool {
+  match calibration {
+    :fitted(line) => has_two_levels(points) and is_best_fit(points, line.slope, line.intercept)
+    :unfit(:too_few_levels) => not has_two_levels(points)
+    :unfit(:not_rising) => has_two_levels(points) and any slope: Fraction {
+      any intercept: Fraction { slope.top() <= 0 and is_best_fit(points, slope, intercept) }
+    }
+  }
+}
+
 pub fn calibrate(injections: [Injection]) -> Calibration {
   claim if result is :fitted(line) { line.has_range_of(injections) }
-  claim if result is :fitted(line) {
-    is_best_fit(points_of(injections), line.slope, line.intercept)
-  }
+  claim is_fit_of(result, points_of(injections))
 
   var points = List<Point>()
   for at, injection in injections {
@@ -95,9 +104,7 @@ pub fn calibrate(injections: [Injection]) -> Calibration {
 
 fn fit(points: [Point]) -> Calibration {
   claim if result is :fitted(line) { is_range_of(points, line.low, line.high) }
-  claim if result is :fitted(line) {
-    is_best_fit(exact_points(points), line.slope, line.intercept)
-  }
+  claim is_fit_of(result, exact_points(points))
 
   (low, high) = range_of(points) else return :unfit(:too_few_levels)
   (slope, intercept) = least_squares.solve(points) else return :unfit(:too_few_levels)

@@ -31,8 +31,15 @@ pub spec fn is_best_fit(points: [ExactPoint], slope: Fraction, intercept: Fracti
   }
 }
 
+pub spec fn has_two_levels(points: [ExactPoint]) -> Bool {
+  any a in 0..points.size {
+    any b in 0..points.size { not points[b].x.is_at_most(points[a].x) }
+  }
+}
+
 // Returns the slope and the intercept, or none unless the points have two concentrations.
 pub fn solve(points: [Point]) -> (Fraction, Fraction)? {
+  claim (result is not none) == has_two_levels(exact_points(points))
   claim if result is some((slope, intercept)) {
     is_best_fit(exact_points(points), slope, intercept)
   }
@@ -44,6 +51,7 @@ pub fn solve(points: [Point]) -> (Fraction, Fraction)? {
   // This is 0 exactly when the points all have the same concentration.
   spread = moment(count, sums.xx, sums.x, sums.x)
   prove rational.of(spread) == spread_of(exact)
+  proof spread_shows_two_levels(exact)
   if not spread.is_positive() { return none }
 
   rise = moment(count, sums.xy, sums.x, sums.y)

@@ -336,3 +336,27 @@ proof fn formulas_give_best_fit(points: [ExactPoint], slope: Fraction, intercept
     formulas_beat(points, rational.of(slope), rational.of(intercept), other_slope, other_intercept)
   }
 }
+
+proof fn spread_shows_two_levels(points: [ExactPoint]) {
+  claim (spread_of(points).top > 0) == has_two_levels(points)
+
+  (wholes, unit) = (scale(points).points, scale(points).denominator)
+  scale_is_scaling(points)
+  spread_and_rise_are_scaled(points, wholes, unit)
+  rational.sign_is_kept(spread_of(points), sums_of(wholes).spread(), unit * unit)
+  whole_fit.spread_shows_two_xs(wholes)
+  levels_are_scaled(points, wholes, unit)
+}
+
+proof fn levels_are_scaled(points: [ExactPoint], wholes: [WholePoint], unit: Int) {
+  require is_scaling(points, wholes, unit)
+  claim has_two_levels(points) == whole_fit.has_two_xs(wholes)
+
+  prove every a in 0..points.size {
+    every b in 0..points.size {
+      points[b].x.is_at_most(points[a].x) == (wholes[b].x <= wholes[a].x)
+    }
+  } by {
+    rational.order_is_kept(points[b].x, points[a].x, wholes[b].x, unit, wholes[a].x, unit)
+  }
+}

@@ -107,3 +107,47 @@ proof fn compare_to_least(factor: Int, least: Int, a: Int, a_scale: Int, b: Int,
   require factor * a == a_scale * least, factor * b >= b_scale * least
   claim a * b_scale <= b * a_scale
 }
+
+pub spec fn has_two_xs(points: [WholePoint]) -> Bool {
+  any a in 0..points.size {
+    any b in 0..points.size { points[a].x < points[b].x }
+  }
+}
+
+pub proof fn spread_shows_two_xs(points: [WholePoint]) {
+  claim (sums_of(points).spread() > 0) == has_two_xs(points)
+
+  sums = sums_of(points)
+  if has_two_xs(points) {
+    // This line misses each point by its x's distance from the mean, times the count.
+    line = WholeLine { slope: sums.count, intercept: -sums.x, scale: 0 }
+    error_expands(line, points)
+    error_is_sum_of_squares(line, points)
+    prove line.squared_error(points) == sums.count * sums.spread()
+    prove every a in 0..points.size {
+      every b in 0..points.size {
+        if points[a].x < points[b].x { line.miss(points[a]) != line.miss(points[b]) }
+      }
+    }
+
+    prove line.squared_error(points) > 0
+  } else if points.size > 0 {
+    sums_at_one_x(points, points[0].x)
+  }
+}
+
+proof fn error_is_sum_of_squares(line: WholeLine, points: [WholePoint]) {
+  claim line.squared_error(points) >= 0
+  claim every at in 0..points.size {
+    if line.miss(points[at]) != 0 { line.squared_error(points) > 0 }
+  }
+
+  if points.size > 0 { error_is_sum_of_squares(line, points[..points.size - 1]) }
+}
+
+proof fn sums_at_one_x(points: [WholePoint], x: Int) {
+  require every point in points { point.x == x }
+  claim sums_of(points).x == points.size * x and sums_of(points).xx == points.size * x * x
+
+  if points.size > 0 { sums_at_one_x(points[..points.size - 1], x) }
+}
