@@ -15,7 +15,6 @@ type VialType = calibrant | control | sample
 
 pub fn parse(contents: [u8]) -> List<Compound> {
   text = contents.utf8() else fail BadFile { message: "the file isn't UTF-8 text" }
-  if text.is_blank() { fail BadFile { message: "the file is empty" } }
   read_compounds(text) catch e {
     fail match e {
       csv.ParseError(error) => bad_line(error.line, "{error.kind.message()}")
@@ -26,13 +25,13 @@ pub fn parse(contents: [u8]) -> List<Compound> {
 }
 
 fn read_compounds(text: Str) -> List<Compound> {
-  var reader = csv.named_reader(text, ',')
-  layout = columns.find(reader.names)
+  var reader = csv.reader(text, ',')
+  if not next_row(edit reader) { fail BadFile { message: "the file is empty" } }
+  headings = copy reader.row
+  layout = columns.find(headings)
   var compounds = layout.compounds.map(each => Compound { name: each.name, injections: [] })
-  while reader.next() {
-    // Spreadsheets leave rows that have nothing but commas.
-    if reader.row.all(cell => cell.is_blank()) { continue }
-    row = Row { line_number: reader.line, headings: reader.names, cells: reader.row }
+  while next_row(edit reader) {
+    row = Row { line_number: reader.line, headings, cells: reader.row }
     row.add_to(edit compounds, layout)
   }
 
@@ -40,9 +39,22 @@ fn read_compounds(text: Str) -> List<Compound> {
   compounds
 }
 
+// Moves to the next row that isn't blank. Spreadsheets leave rows that have nothing but commas.
+fn next_row(edit reader: csv.Reader) -> Bool {
+  while reader.next() {
+    if reader.row.any(cell => not unicode.trim(cell).is_empty()) { return true }
+  }
+
+  false
+}
+
 type Row { line_number: Int, headings: [Text], cells: [Text] }
 
 fn Row.add_to(self, edit compounds: List<Compound>, layout: Columns) {
+  if @cells.size != @headings.size {
+    fail bad_line(@line_number, "a row has a different number of cells than the header")
+  }
+
   for at, heading in @headings {
     if unicode.trim(heading).is_empty() and not @cell(at).is_empty() {
       fail bad_line(@line_number, "\"{@cell(at)}\" is in a column with no heading")

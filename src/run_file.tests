@@ -33,10 +33,21 @@ test "a spreadsheet's export is read" {
   expect compounds[0].injections.map(describe) == ["4 Well, north sample 30/1500"]
 }
 
+test "a blank row is ignored, wherever it is and however many cells it has" {
+  blank = each("", "  ", ",,", ",,,,", ", ,,,,,,\t", "\u{a0}")
+  compounds = parse("{blank}\n{header}\n{blank}\nS,sample,2,1,\n{blank}")
+  expect compounds[0].injections.map(describe) == ["4 S sample 1/2"]
+}
+
+test "empty columns are ignored, even if their headings are spaces" {
+  expect parse("{header}, , \nS,sample,2,1,, ,")[0].injections.map(describe) == ["2 S sample 1/2"]
+}
+
 test "a file with nothing to read is refused" {
-  expect refusal("\n") == "the file is empty"
+  expect refusal(each("\n", "", ",,\n \n")) == "the file is empty"
   expect refusal([0xff]) == "the file isn't UTF-8 text"
   expect refusal(header) == "the file has no vials"
+  expect refusal("{header},a area") == "there's more than one column \"a area\""
   expect refusal("vial;type\n") == "there's no column \"vial\""
 }
 
@@ -53,8 +64,9 @@ test "a row that can't be understood is refused, with its line" {
   expect refusal("{header}\nQ,control,1,1,0")
     == "line 2: a known is \"0\": expected more than 0, since the tolerance is a percentage of it"
   expect refusal("{header},\nS,sample,1,1,,5") == "line 2: \"5\" is in a column with no heading"
-  expect refusal("{header}\n{each("S,sample,1,1", "S,sample,1,1,,", "\"S")}")
-    .starts_with("line 2: ")
+  expect refusal("{header}\n{each("S", "S,sample,1,1", "S,sample,1,1,,")}")
+    == "line 2: a row has a different number of cells than the header"
+  expect refusal("{header}\n\"S").starts_with("line 2: ")
 }
 
 test "a damaged file is read or refused, with no panic or hang" (position: u16, new_byte: u8?) {
