@@ -166,6 +166,11 @@ pub fn analyze(injections: [Injection], tolerance_percent: Fraction) -> Analysis
 }
 
 pub fn Analysis.withholds_a_sample(self, injections: [Injection]) -> Bool {
+  require @findings.size == injections.size
+  claim result == any at, injection in injections {
+    injection.role is :sample and @findings[at].concentration is none
+  }
+
   for at, injection in injections {
     if injection.role is :sample and @findings[at].concentration is none { return true }
   }

@@ -45,6 +45,11 @@ fn report_error(exit_code: u8, message: Str) -> u8 {
 }
 
 fn main() -> u8 {
+  // Nothing is reported until the whole file has been understood, and a refusal has its own code.
+  claim before io.with_stdout(_) { run_file.parse returned _ }
+  claim never uses Stdout except [io.with_stdout, cli.read, cli.report]
+  claim if run_file.parse failed { result == bad_input }
+
   options = cli.read<Options>("quantify") catch e { return cli.report(e) }
   compounds = read_run(options.file) catch e {
     return match e {
