@@ -2,117 +2,242 @@
 import csv
 import server/scenarios { run_command }
 import ./main
+import ./model_numbers { Amount, Quotient, sum, whole }
+
+pub type Kind = calibrant | control | sample
+
+// A vial has a peak for each compound.
+pub data Vial { kind: Kind, standard: Amount, peaks: List<Peak> }
+pub data Peak { area: Amount, known: Amount? = none }
+
+// One compound's part of a vial, which is on this line of the file.
+data Row { line: Int, kind: Kind, standard: Amount, area: Amount, known: Amount? }
+
+fn rows_for(run: [Vial], compound: Int) -> List<Row> {
+  List.filled_by(run.size, at => {
+    Peak { area, known } = run[at].peaks[compound]
+    Row { line: at + 2, kind: run[at].kind, standard: run[at].standard, area, known }
+  })
+}
+
+fn Row.name(self) -> Text { "V{@line * 7}" }
+fn Row.ratio(self) -> Quotient { @area.value().div(@standard.value()) }
+fn Row.level(self) -> Amount { @known else panic("it has a known concentration") }
+
+fn Row.reason_to_leave_out(self) -> Text? {
+  if @standard.units == 0 { return "no internal standard peak" }
+  known = @known else return "no known concentration"
+  if @area.units == 0 and known.units > 0 { "no peak" } else { none }
+}
+
+type Fit = line(Line) | no_line(Text)
+data Line { slope: Quotient, intercept: Quotient, low: Amount, high: Amount }
+
+fn fit(rows: [Row]) -> Fit {
+  var used = rows.filter(row => row.kind == :calibrant and row.reason_to_leave_out() is none)
+  used.sort_with((a, b) => a.level().value().is_under(b.level().value()))
+  xs = used.map(row => row.level().value())
+  if xs.is_empty() or not xs[0].is_under(xs[xs.size - 1]) {
+    return :no_line("no calibration (fewer than two usable calibrant levels)")
+  }
+
+  // The line goes through the points' mean, and its slope comes from their distances from it.
+  ys = used.map(row => row.ratio())
+  (mean_x, mean_y) = (sum(xs).div(whole(xs.size)), sum(ys).div(whole(ys.size)))
+  rise = sum(List.filled_by(xs.size, at => xs[at].sub(mean_x).mul(ys[at].sub(mean_y))))
+  if rise.sign() <= 0 {
+    return :no_line("no calibration (the calibrants' line doesn't rise)")
+  }
+
+  slope = rise.div(sum(xs.map(x => x.sub(mean_x).mul(x.sub(mean_x)))))
+  intercept = mean_y.sub(slope.mul(mean_x))
+  :line(Line { slope, intercept, low: used[0].level(), high: used[used.size - 1].level() })
+}
+
+fn Fit.title(self) -> Text {
+  match self {
+    :no_line(reason) => reason
+    :line(line) => {
+      (slope, intercept) = (line.slope.rounded(6), line.intercept.abs().rounded(6))
+      sign = if line.intercept.sign() < 0 { "-" } else { "+" }
+      "ratio = {slope.plain()} * concentration {sign} {intercept.plain()}, "
+        + "calibrated from {line.low.plain()} to {line.high.plain()}"
+    }
+  }
+}
+
+// What a vial reads. `status` is what a sample that reads this gets between passing controls.
+data Estimate { value: Quotient? = none, number: Text = "", status: Text, causes: List<Text> }
+
+fn estimate(row: Row, fitted: Fit) -> Estimate {
+  if row.standard.units == 0 {
+    return Estimate { status: "invalid", causes: ["no internal standard peak"] }
+  }
+
+  :line(line) = fitted else return Estimate { status: "invalid", causes: [fitted.title()] }
+  if row.area.units == 0 { return Estimate { status: "too low", causes: ["no peak"] } }
+  value = row.ratio().sub(line.intercept).div(line.slope)
+  if line.outside(value) is some(status) {
+    return Estimate { value, status, causes: ["{status} for the calibrated range"] }
+  }
+
+  var digits = 6
+  while line.outside(value.rounded(digits).value()) is not none { digits += 1 }
+  Estimate { value, number: value.rounded(digits).plain(), status: "valid", causes: [] }
+}
+
+fn Line.outside(self, value: Quotient) -> Text? {
+  if value.is_under(@low.value()) { return "too low" }
+  if @high.value().is_under(value) { "too high" } else { none }
+}
+
+data Outcome { number: Text = "", status: Text, causes: List<Text> }
+
+fn control_outcome(control: Row, fitted: Fit, percent: Amount) -> Outcome {
+  Estimate { value, number, causes, .. } = estimate(control, fitted)
+  known = control.known
+    else return Outcome { number, status: "fail", causes: causes + ["no known concentration"] }
+  read = value else return Outcome { status: "fail", causes }
+  error_percent = read.div(known.value()).sub(whole(1)).abs().mul(whole(100))
+  if percent.value().is_under(error_percent) {
+    return Outcome { number, status: "fail", causes: causes + ["outside the tolerance"] }
+  }
+
+  Outcome { number, status: "pass", causes }
+}
+
+fn outcome(rows: [Row], at: Int, fitted: Fit, percent: Amount) -> Outcome {
+  if rows[at].kind == :control { return control_outcome(rows[at], fitted, percent) }
+  if rows[at].kind == :calibrant {
+    reason = rows[at].reason_to_leave_out() else return Outcome { status: "used", causes: [] }
+    return Outcome { status: "left out", causes: [reason] }
+  }
+
+  var faults = List<Text>()
+  for (side, outward) in [("before", rows[..at].reversed()), ("after", copy rows[at..])] {
+    if outward.first_where(row => row.kind == :control) is some(control) {
+      if control_outcome(control, fitted, percent).status == "fail" {
+        faults.push("control {side} it failed ({control.name()}, line {control.line})")
+      }
+    } else {
+      faults.push("no control {side} it")
+    }
+  }
+
+  Estimate { number, status, causes, .. } = estimate(rows[at], fitted)
+  if not faults.is_empty() {
+    return Outcome { status: "invalid", causes: causes + faults }
+  }
+
+  Outcome { number, status, causes }
+}
+
+// The same number is written in a different way from one line to the next.
+fn spell(amount: Amount, line: Int) -> Text {
+  match line % 3 {
+    0 => amount.plain()
+    1 => "{amount.units}e{amount.exponent}"
+    else => " {amount.units}0.0E{amount.exponent - 1} "
+  }
+}
+
+fn spell_area(area: Amount, line: Int) -> Text {
+  if area.units == 0 and line % 2 == 0 { "" } else { spell(area, line) }
+}
+
+// Each compound's two columns are apart, and the known concentrations are in the opposite order.
+fn file_for(run: [Vial]) -> Text {
+  compounds = List.filled_by(run[0].peaks.size, at => at)
+  areas = compounds.map(at => "c{at} area").join(",")
+  knowns = compounds.reversed().map(at => "c{at} known").join(",")
+  var file = "type,{areas},internal standard,{knowns},vial\n"
+  for at, row in rows_for(run, 0) {
+    var cells: List<Text> = [row.kind.name]
+    for peak in run[at].peaks { cells.push(spell_area(peak.area, row.line)) }
+    cells.push(spell_area(row.standard, row.line))
+    for peak in reverse run[at].peaks {
+      cells.push(peak.known.map(known => spell(known, row.line + 1)) else "")
+    }
+
+    file.add("{cells.join(",")},{row.name()}\n")
+  }
+
+  file
+}
+
+fn words_by_line(text: Str) -> List<Text> {
+  text.lines().map(line => line.words().list().join(" "))
+}
+
+// Expects every cell of the CSV, every word of the tables, and the exit code. Returns the CSV.
+pub fn expect_as_modeled(run: [Vial], percent: Amount) -> Text {
+  var cells = List<List<Text>>(), tables = List<Text>(), exit_code = 0
+  for compound in 0..run[0].peaks.size {
+    rows = rows_for(run, compound)
+    fitted = fit(rows)
+    var table_text = "c{compound}: {fitted.title()}\n"
+    table_text.add("line vial type known concentration status cause\n")
+    for at, row in rows {
+      Outcome { number, status, causes } = outcome(rows, at, fitted, percent)
+      known = row.known.map(level => level.plain()) else ""
+      expected: List<Text> = [
+        "{row.line}",
+        row.name(),
+        row.kind.name,
+        known,
+        number,
+        status,
+        causes.join("; "),
+      ]
+      cells.push(["c{compound}"] + expected)
+      table_text.add("{expected.join(" ")}\n")
+      if row.kind == :sample and status != "valid" { exit_code = 1 }
+    }
+
+    tables.push(table_text)
+  }
+
+  as_csv = run_command("- --csv -t {percent.plain()}", input: file_for(run))
+  expect as_csv.stderr == "" and as_csv.exit_code == exit_code
+  expect csv.rows(as_csv.stdout, ',')[1..] == cells
+  as_tables = run_command("- -t {percent.plain()}%", input: file_for(run))
+  expect as_tables.stderr == "" and as_tables.exit_code == exit_code
+  expect words_by_line(as_tables.stdout) == words_by_line(tables.join("\n"))
+  as_csv.stdout
+}
 
 // Few values, so that readings often land exactly on the tolerance or an end of the range.
 type Level = Int where 1 <= it <= 4
 type Area = Int where 0 <= it <= 9
 type Standard = Int where 0 <= it <= 3
-type Kind = calibrant | control | sample
-data Vial { kind: Kind, known: Level, area: Area, standard: Standard }
+data SmallVial { kind: Kind, known: Level, area: Area, standard: Standard }
 
-// Every standard divides 6, so this is the ratio in sixths.
-fn Vial.ratio(self) -> Int { @area * 6 / @standard }
-fn Vial.has_both_peaks(self) -> Bool { @area > 0 and @standard > 0 }
-
-// The concentration is top / bottom, and `low` to `high` is the calibrated range.
-data Estimate { top: Int, bottom: Int, low: Int, high: Int }
-
-fn estimate(run: [Vial], vial: Vial) -> Estimate? {
-  points = run.filter(each => each.kind == :calibrant and each.has_both_peaks())
-
-  // The least-squares slope is rise / spread, summed over every pair of points.
-  rise = points.sum(a => points.sum(b => (a.known - b.known) * (a.ratio() - b.ratio())))
-  spread = points.sum(a => points.sum(b => (a.known - b.known).pow(2)))
-  if rise <= 0 or vial.standard == 0 { return none }
-
-  // The line goes through the points' mean.
-  Estimate {
-    top: points.sum(each => each.known * rise + (vial.ratio() - each.ratio()) * spread),
-    bottom: points.size * rise,
-    low: try points.map(each => each.known).min(),
-    high: try points.map(each => each.known).max(),
-  }
+fn SmallVial.vial(self) -> Vial {
+  known: Amount? = if @kind == :sample { none } else { Amount { units: @known } }
+  peak = Peak { area: Amount { units: @area }, known }
+  Vial { kind: @kind, standard: Amount { units: @standard }, peaks: [peak] }
 }
 
-fn control_passes(run: [Vial], control: Vial, percent: Int) -> Bool {
-  read = estimate(run, control) else return false
-  target = control.known * read.bottom
-  control.area > 0 and (read.top - target).abs() * 100 <= target * percent
+fn expect_small_run(run: [SmallVial], percent: Int) {
+  scenarios.run(main.main, autostart: false, () => {
+    _ = expect_as_modeled(run.map(each => each.vial()), Amount { units: percent })
+  })
 }
 
-fn expected_status(run: [Vial], at: Int, percent: Int) -> Str {
-  vial = run[at]
-  if vial.kind == :calibrant {
-    return if vial.has_both_peaks() { "used" } else { "left out" }
-  }
-
-  if vial.kind == :control {
-    return if control_passes(run, vial, percent) { "pass" } else { "fail" }
-  }
-
-  before = run[..at].last_where(each => each.kind == :control) else return "invalid"
-  after = run[at..].first_where(each => each.kind == :control) else return "invalid"
-  if not (control_passes(run, before, percent) and control_passes(run, after, percent)) {
-    return "invalid"
-  }
-
-  read = estimate(run, vial) else return "invalid"
-  if vial.area == 0 or read.top < read.low * read.bottom { return "too low" }
-  if read.top > read.high * read.bottom { "too high" } else { "valid" }
-}
-
-fn expected_number(run: [Vial], at: Int, status: Str) -> F64? {
-  if status is not "valid" | "pass" | "fail" or run[at].area == 0 { return none }
-  read = try estimate(run, run[at])
-  if not (read.low * read.bottom <= read.top <= read.high * read.bottom) { return none }
-  F64(read.top) / F64(read.bottom)
-}
-
-fn expect_as_modeled(run: [Vial], percent: Int) {
-  var input = "vial,type,internal standard,x area,x known\n"
-  for vial in run {
-    known = if vial.kind == :sample { "" } else { "{vial.known}" }
-    input.add("v,{vial.kind.name},{vial.standard},{vial.area},{known}\n")
-  }
-
-  result = run_command("- --csv -t {percent}", input: input)
-  rows = csv.rows(result.stdout, ',')
-  expect rows.size == run.size + 1
-  var exit_code = 0
-  for at, row in rows[1..] {
-    [_, _, _, _, _, number, status, cause] = row else panic("a row has eight cells")
-    expect status == expected_status(run, at, percent)
-    if expected_number(run, at, status) is some(value) {
-      expect number.to_float() is some(shown) and (shown - value).abs() <= 0.0000051
-    } else {
-      expect number == ""
-    }
-
-    if status is "valid" | "used" {
-      expect cause == ""
-    } else if status != "pass" {
-      expect cause != ""
-    }
-
-    if run[at].kind == :sample and status != "valid" { exit_code = 1 }
-  }
-
-  expect result.exit_code == exit_code
-}
-
-test "any run agrees with the model" (first: Vial, rest: List<Vial>, percent: u8) with scenarios {
-  scenarios.run(main.main, autostart: false, () => expect_as_modeled([first] + rest, percent))
+test "any run agrees with the model" (first: SmallVial, rest: List<SmallVial>, percent: u8)
+    with scenarios {
+  expect_small_run([first] + rest, percent)
 }
 
 // Few random runs have a line and passing controls, so these are built around both.
 test "a sound run with random vials in it agrees with the model" (
-  gaps: (List<Vial>, List<Vial>),
+  gaps: (List<SmallVial>, List<SmallVial>),
   percent: u8,
 ) with scenarios {
   calibrants =
-    [1, 4].map(level => Vial { kind: :calibrant, known: level, area: 2 * level, standard: 2 })
-  control = [Vial { kind: :control, known: 2, area: 4, standard: 2 }]
-  samples = List.filled_by(10, area => Vial { kind: :sample, known: 1, area, standard: 2 })
+    [1, 4].map(level => SmallVial { kind: :calibrant, known: level, area: 2 * level, standard: 2 })
+  control = [SmallVial { kind: :control, known: 2, area: 4, standard: 2 }]
+  samples = List.filled_by(10, area => SmallVial { kind: :sample, known: 1, area, standard: 2 })
   run = calibrants + control + gaps.0 + control + samples + gaps.1 + samples + control
-  scenarios.run(main.main, autostart: false, () => expect_as_modeled(run, percent))
+  expect_small_run(run, percent)
 }
