@@ -1,0 +1,109 @@
+// Compares the command with the model on runs like a lab's: up to three compounds, each in its own
+// unit, with long decimal numbers, noise, missing peaks and forgotten cells.
+import csv
+import random { Rng }
+import server/scenarios
+import ./main
+import ./model { Kind, Peak, Vial, expect_as_modeled }
+import ./model_numbers { Amount }
+
+// A known concentration has up to eight digits, which is more than a result is usually given.
+const max_level = 99_999_999
+
+// How a compound's numbers are scaled, and what share of its peaks and cells is missing.
+data Assay { known_exponent: Int, area_exponent: Int, loss: F64 }
+
+fn draw_assay(edit rng: Rng) -> Assay {
+  Assay {
+    known_exponent: rng.between(-12, 1),
+    area_exponent: rng.between(-6, 3),
+    loss: if rng.chance(0.2) { 0.4 } else { 0.03 },
+  }
+}
+
+// Areas are off by up to 10%, so that controls fall on both sides of most tolerances.
+fn draw_peak(edit rng: Rng, kind: Kind, standard: Int, assay: Assay) -> Peak {
+  is_blank = kind == :calibrant and rng.chance(0.1)
+  level = if is_blank { 0 } else { rng.between(1, max_level) }
+  area = if rng.chance(assay.loss) { 0 } else { level * standard / 1000 * rng.between(900, 1100) }
+  has_known = kind != :sample and not rng.chance(assay.loss)
+  Peak {
+    area: Amount { units: area / 1_000_000, exponent: assay.area_exponent },
+    known: if has_known { Amount { units: level, exponent: assay.known_exponent } } else { none },
+  }
+}
+
+fn draw_vial(edit rng: Rng, kind: Kind, assays: [Assay]) -> Vial {
+  standard = rng.between(400_000, 600_000)
+  peaks = assays.map(assay => draw_peak(edit rng, kind, standard, assay))
+  Vial {
+    kind,
+    standard: Amount { units: if rng.chance(0.05) { 0 } else { standard }, exponent: -1 },
+    peaks,
+  }
+}
+
+fn draw_run(edit rng: Rng) -> List<Vial> {
+  assays = List.filled_by(rng.between(1, 3), _ => draw_assay(edit rng))
+  calibrants = List.filled_by(rng.between(2, 5), _ => draw_vial(edit rng, :calibrant, assays))
+  var run = List.filled_by(rng.between(2, 4), _ => draw_vial(edit rng, :control, assays))
+  var others = List.filled_by(rng.between(1, 6), _ => draw_vial(edit rng, :sample, assays))
+
+  // If a line has two calibrants, a sample with the areas of one is exactly at an end of the range.
+  peaks = calibrants[0].peaks.map(peak => Peak { area: peak.area })
+  others.push(Vial { kind: :sample, standard: calibrants[0].standard, peaks })
+
+  // Most vials go between two controls, but any of them may be first or last.
+  for vial in others + calibrants {
+    margin = if rng.chance(0.9) { 1 } else { 0 }
+    run.insert(rng.between(margin, run.size - margin), vial)
+  }
+
+  run
+}
+
+fn check_drawn_run(seed: u64) -> Text {
+  var rng = random.new(seed)
+  run = draw_run(edit rng)
+  expect_as_modeled(run, Amount { units: rng.between(0, 4000), exponent: -2 })
+}
+
+test "a lab's run agrees with the model" (seed: u64) with scenarios {
+  scenarios.run(main.main, autostart: false, () => { _ = check_drawn_run(seed) })
+}
+
+// Without this, a change to the drawing could leave the test above with only invalid samples.
+test "the drawn runs reach every status and cause" with scenarios {
+  scenarios.run(main.main, autostart: false, () => {
+    var seen = Set<Text>()
+    for seed in 0..60 {
+      for row in csv.rows(check_drawn_run(u64(seed)), ',') {
+        [_, _, _, _, _, _, status, causes] = row else panic("a row has eight cells")
+        for cause in causes.split(';') { seen.add("{status}: {cause.trim()}") }
+      }
+    }
+
+    outcomes = [
+      "valid: ",
+      "too low: too low",
+      "too low: no peak",
+      "too high: too high",
+      "invalid: no internal standard",
+      "invalid: no calibration (fewer",
+      "invalid: no calibration (the calibrants' line",
+      "invalid: control before it failed",
+      "invalid: control after it failed",
+      "invalid: no control before it",
+      "invalid: no control after it",
+      "pass: too high",
+      "fail: outside the tolerance",
+      "fail: no known",
+      "fail: no peak",
+      "used: ",
+      "left out: no internal standard",
+      "left out: no known",
+      "left out: no peak",
+    ]
+    expect outcomes.filter(outcome => not seen.any(each => each.starts_with(outcome))).is_empty()
+  })
+}
