@@ -83,6 +83,27 @@ test "a file that can't be read or understood gives no results" with scenarios {
   })
 }
 
+test "one bad cell anywhere refuses the whole file, and is named" with scenarios {
+  with_tool(() => {
+    rows = run.lines().map(line => line.split(',').map(cell => Text(cell)))
+    for bad in ["n.d.", "-1", "1,5", "1e1000"] {
+      for at in 1..rows.size {
+        // Any name will do for a vial, so its column is skipped.
+        for column in 1..rows[0].size {
+          var damaged = copy rows
+          damaged[at][column] = "\"{bad}\""
+          input = damaged.map(row => row.join(",")).join("\n")
+          result = run_command("- -t 10 --csv", input: input)
+          expect result.exit_code == 2 and result.stdout == ""
+          expect result.stderr.starts_with(
+            "quantify: line {at + 1}: {rows[0][column]} is \"{bad}\""
+          )
+        }
+      }
+    }
+  })
+}
+
 test "a reader that goes away ends the tool with 141" with scenarios {
   with_tool(() => {
     process = start_command("run.csv -t 10")
