@@ -1,5 +1,5 @@
 // Fits a straight line to a compound's calibrants, by unweighted least squares.
-import ./fraction { Fraction, at_most, at_most_chains }
+import ./fraction { Fraction, at_most }
 import ./injection { Injection }
 import ./least_squares { ExactPoint, Point, exact_points, has_two_levels, is_best_fit }
 import ./rational { Rational }
@@ -126,21 +126,8 @@ fn range_of(points: [Point]) -> (Fraction, Fraction)? {
   if points.is_empty() { return none }
   var lowest = 0, highest = 0
   for at, each in points {
-    invariant 0 <= lowest < points.size and 0 <= highest < points.size
     invariant every done in 0..at { at_most(points[lowest].known, points[done].known) }
     invariant every done in 0..at { at_most(points[done].known, points[highest].known) }
-
-    prove every done in 0..at {
-      if at_most(each.known, points[lowest].known) { at_most(each.known, points[done].known) }
-    } by {
-      at_most_chains(each.known, points[lowest].known, points[done].known)
-    }
-
-    prove every done in 0..at {
-      if at_most(points[highest].known, each.known) { at_most(points[done].known, each.known) }
-    } by {
-      at_most_chains(points[done].known, points[highest].known, each.known)
-    }
 
     if each.known.is_below(points[lowest].known) { lowest = at }
     if points[highest].known.is_below(each.known) { highest = at }

@@ -13,10 +13,6 @@ pub spec fn at_most(a: Fraction, b: Fraction) -> Bool {
   a.top() * b.bottom() <= b.top() * a.bottom()
 }
 
-pub proof fn at_most_chains(a: Fraction, b: Fraction, c: Fraction) {
-  claim if at_most(a, b) and at_most(b, c) { at_most(a, c) }
-}
-
 pub fn Fraction.of_integer(take whole: Integer) -> Fraction {
   Fraction { numerator: whole, denominator: Integer.from_int(1) }
 }

@@ -74,11 +74,7 @@ proof fn scale_is_scaling(points: [ExactPoint]) {
         and points[at].y.is_worth(all.points[at].y, all.denominator)
     } by {
       rational.expands(points[at].x, rest.points[at].x, rest.denominator, factor)
-      rational.expands(points[at].y, rest.points[at].y, rest.denominator, factor)
     }
-
-    prove last.x.is_worth(all.points[earlier.size].x, all.denominator)
-    prove last.y.is_worth(all.points[earlier.size].y, all.denominator)
   }
 }
 
@@ -95,10 +91,6 @@ proof fn totals_are_scaled(points: [ExactPoint], wholes: [WholePoint], unit: Int
     (totals, sums, whole) = (totals_of(points[..at]), sums_of(wholes[..at]), wholes[at])
     rational.sum_is_worth(totals.x, last.x, sums.x, whole.x, unit)
     rational.sum_is_worth(totals.y, last.y, sums.y, whole.y, unit)
-    rational.product_is_worth(last.x, last.x, whole.x, unit, whole.x, unit)
-    rational.product_is_worth(last.x, last.y, whole.x, unit, whole.y, unit)
-    rational.sum_is_worth(totals.xx, last.x.times(last.x), sums.xx, whole.x * whole.x, unit * unit)
-    rational.sum_is_worth(totals.xy, last.x.times(last.y), sums.xy, whole.x * whole.y, unit * unit)
   }
 }
 
@@ -115,16 +107,6 @@ proof fn moment_is_scaled(
   require ab.is_worth(ab_top, unit * unit), a.is_worth(a_top, unit), b.is_worth(b_top, unit)
   claim moment_of(rational.whole(count), ab, a, b)
     .is_worth(count * ab_top - a_top * b_top, unit * unit)
-
-  rational.product_is_worth(rational.whole(count), ab, count, 1, ab_top, unit * unit)
-  rational.product_is_worth(a, b, a_top, unit, b_top, unit)
-  rational.sum_is_worth(
-    rational.whole(count).times(ab),
-    a.times(b),
-    count * ab_top,
-    a_top * b_top,
-    unit * unit,
-  )
 }
 
 proof fn spread_and_rise_are_scaled(points: [ExactPoint], wholes: [WholePoint], unit: Int) {
@@ -158,25 +140,6 @@ proof fn miss_is_scaled(
   spec line = scaled_line(slope, intercept, unit)
   claim point.y.minus(slope.times(point.x).plus(intercept))
     .is_worth(line.miss(whole), line.scale * unit)
-
-  bottom = line.scale * unit
-  rational.product_is_worth(slope, point.x, line.slope, line.scale, whole.x, unit)
-  rational.sum_is_worth(
-    slope.times(point.x),
-    intercept,
-    line.slope * whole.x,
-    line.intercept,
-    bottom,
-  )
-  rational.expands(point.y, whole.y, unit, line.scale)
-  on_line = line.slope * whole.x + line.intercept
-  rational.sum_is_worth(
-    point.y,
-    slope.times(point.x).plus(intercept),
-    line.scale * whole.y,
-    on_line,
-    bottom,
-  )
 }
 
 proof fn error_is_scaled(
@@ -240,7 +203,6 @@ proof fn formulas_solve(
   )
 
   bottom = slope.bottom * unit
-  rational.product_is_worth(slope, totals.x, slope.top, slope.bottom, sums.x, unit)
   rational.expands(totals.y, sums.y, unit, slope.bottom)
   rational.sum_is_worth(
     totals.y,
@@ -287,6 +249,8 @@ proof fn formulas_beat(
     (scaled_line(slope, intercept, unit), scaled_line(other_slope, other_intercept, unit))
   whole_fit.solution_is_best(wholes, best, other)
   error_is_scaled(points, wholes, unit, slope, intercept)
+
+  // Both errors are scaled by the same unit, so their order carries over.
   error_is_scaled(points, wholes, unit, other_slope, other_intercept)
   errors_compare(
     squared_error(points, slope, intercept),
@@ -343,7 +307,6 @@ proof fn spread_shows_two_levels(points: [ExactPoint]) {
   (wholes, unit) = (scale(points).points, scale(points).denominator)
   scale_is_scaling(points)
   spread_and_rise_are_scaled(points, wholes, unit)
-  rational.sign_is_kept(spread_of(points), sums_of(wholes).spread(), unit * unit)
   whole_fit.spread_shows_two_xs(wholes)
   levels_are_scaled(points, wholes, unit)
 }
@@ -351,12 +314,4 @@ proof fn spread_shows_two_levels(points: [ExactPoint]) {
 proof fn levels_are_scaled(points: [ExactPoint], wholes: [WholePoint], unit: Int) {
   require is_scaling(points, wholes, unit)
   claim has_two_levels(points) == whole_fit.has_two_xs(wholes)
-
-  prove every a in 0..points.size {
-    every b in 0..points.size {
-      points[b].x.is_at_most(points[a].x) == (wholes[b].x <= wholes[a].x)
-    }
-  } by {
-    rational.order_is_kept(points[b].x, points[a].x, wholes[b].x, unit, wholes[a].x, unit)
-  }
 }

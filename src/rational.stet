@@ -77,8 +77,3 @@ pub proof fn order_is_kept(
   require a.is_worth(a_top, a_bottom), b.is_worth(b_top, b_bottom)
   claim a.is_at_most(b) == (a_top * b_bottom <= b_top * a_bottom)
 }
-
-pub proof fn sign_is_kept(a: Rational, top: Int, bottom: Int) {
-  require a.is_worth(top, bottom)
-  claim (a.top > 0) == (top > 0)
-}

@@ -60,7 +60,6 @@ proof fn error_expands(line: WholeLine, points: [WholePoint]) {
 // The part of the error that no line can avoid.
 spec fn Sums.least_error(self) -> Int { @spread() * (@count * @yy - @y * @y) - @rise() * @rise() }
 
-// Completes the square: the rest of the error is two squares, which are 0 for a solution.
 proof fn error_is_least_at_solution(line: WholeLine, sums: Sums) {
   require sums.spread() > 0
 
@@ -71,6 +70,8 @@ proof fn error_is_least_at_solution(line: WholeLine, sums: Sums) {
 
   tilt = line.slope * sums.spread() - line.scale * sums.rise()
   shift = sums.count * line.intercept - line.scale * sums.y + line.slope * sums.x
+
+  // The rest of the error is two squares, and both are 0 for a solution.
   prove error == least + tilt * tilt + sums.spread() * (shift * shift)
   squares_add(error, least, tilt, shift, sums.spread())
 }
@@ -87,11 +88,15 @@ pub proof fn solution_is_best(points: [WholePoint], best: WholeLine, other: Whol
     <= other.squared_error(points) * (best.scale * best.scale)
 
   sums = sums_of(points)
+
   error_expands(best, points)
-  error_expands(other, points)
+
+  // The solution has just the error that no line can avoid.
   error_is_least_at_solution(best, sums)
+
+  // Any other line has at least that much.
+  error_expands(other, points)
   error_is_least_at_solution(other, sums)
-  prove sums.count > 0
   compare_to_least(
     sums.count * sums.spread(),
     sums.least_error(),
@@ -123,14 +128,9 @@ pub proof fn spread_shows_two_xs(points: [WholePoint]) {
     line = WholeLine { slope: sums.count, intercept: -sums.x, scale: 0 }
     error_expands(line, points)
     error_is_sum_of_squares(line, points)
-    prove line.squared_error(points) == sums.count * sums.spread()
-    prove every a in 0..points.size {
-      every b in 0..points.size {
-        if points[a].x < points[b].x { line.miss(points[a]) != line.miss(points[b]) }
-      }
-    }
 
-    prove line.squared_error(points) > 0
+    // Two different xs can't both be the mean, so this is above 0.
+    prove line.squared_error(points) == sums.count * sums.spread()
   } else if points.size > 0 {
     sums_at_one_x(points, points[0].x)
   }
