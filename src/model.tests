@@ -13,10 +13,14 @@ pub data Peak { area: Amount, known: Amount? = none }
 // One compound's part of a vial, which is on this line of the file.
 data Row { line: Int, kind: Kind, standard: Amount, area: Amount, known: Amount? }
 
+// A blank row follows every few vials, so that a vial's line isn't just its position.
+const vials_per_block = 4
+
 fn rows_for(run: [Vial], compound: Int) -> List<Row> {
   List.filled_by(run.size, at => {
     Peak { area, known } = run[at].peaks[compound]
-    Row { line: at + 2, kind: run[at].kind, standard: run[at].standard, area, known }
+    line = 2 + at + at / vials_per_block
+    Row { line, kind: run[at].kind, standard: run[at].standard, area, known }
   })
 }
 
@@ -160,6 +164,7 @@ fn file_for(run: [Vial]) -> Text {
     }
 
     file.add("{cells.join(",")},{row.name()}\n")
+    if (at + 1) % vials_per_block == 0 { file.add(",,\n") }
   }
 
   file
