@@ -21,10 +21,11 @@
 - A calibrant is also left out for a compound if it has no known concentration, or has no peak although its concentration is above 0.
 - A sample with no peak for a compound is too low, whatever the line gives for a ratio of 0. A control with no peak fails.
 - A sample that's out of range and also lacks a passing control has the status invalid, since "too low" could be taken for a trusted result. Its causes list both.
+- Of no internal standard, no line and no peak, a sample or a control lists only the first that applies. A calibrant lists only the first of no internal standard, no known concentration and no peak. A control that can't be read isn't also said to be outside the tolerance.
 - A control's reading is shown if it's inside the range, even if the control fails.
 - Decisions use the exact value. It's printed to six significant digits, with a tie going to the even digit and no trailing zeros, or to more digits if six would round it out of the range.
 - A number in the file is 0 or more, has a decimal point and not a comma, and may have an exponent from -999 to 999.
-- The file is UTF-8. Columns may be in any order, headings and types in any case, and spaces around a cell are ignored. So are blank rows, and empty columns with no heading. Any other column is refused.
+- The file is UTF-8. Columns may be in any order, headings and types in any case, and spaces around a cell are ignored. So are empty columns with no heading, and rows of nothing but commas and spaces, even above the headings. Any other column is refused, and so is any other row with more or fewer cells than the headings.
 - A file is refused if it has no vials, if a sample has a known concentration, or if a control's is 0.
 - Vials may share a name. The report tells them apart by their line in the file.
 - In `--csv` output, a name that a spreadsheet would run as a formula gets a ' in front.

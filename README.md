@@ -49,13 +49,23 @@ A sample is `valid`, `too low`, `too high` or `invalid`, and only a valid one ha
 | 3 | The report couldn't be written. |
 
 ## What's proved
-These are proved of each compound's analysis, from the areas that were read to the results before they're rounded and printed:
-- A sample gets a number exactly when it reads inside the range and the nearest controls before and after it both pass. A failed control makes the samples on both sides invalid.
+These are proved of each compound's analysis, from the areas that were read to the results before they're rounded and printed. The proofs rely on the `big` library's claims about its integers.
+- The line is the least-squares fit to the usable calibrants: no other line has a smaller sum of squared errors in their ratios. A compound has no line only if they have fewer than two concentrations, or their best line doesn't rise.
+- A calibrant is usable, and has the status `used`, exactly when it has an internal standard, a known concentration, and a peak unless that concentration is 0. The range runs from the lowest usable calibrant to the highest.
 - A control passes exactly when it reads within the tolerance.
-- Every number is what the fitted line gives for that vial's ratio, and lies between the concentrations of two calibrants. A sample that reads outside the range is marked too low or too high.
-- A vial with no internal standard peak gets no number, doesn't pass as a control and isn't an end of the range.
-- Every rejection has a cause, and a valid sample has none.
+- A sample is `valid`, and gets a number, exactly when it reads inside the range and the nearest controls before and after it both pass. A failed control makes the samples on both sides `invalid`.
+- Between passing controls, a sample is `too high` exactly when it reads above the range, and `too low` exactly when it reads below it or has no peak. With no internal standard or no line, it's `invalid` whatever its area.
+- Every number is what the line gives for that vial's ratio, and is inside the range.
+- A vial with no internal standard peak gets no number, is `invalid`, `fail` or `left out`, and has no part in the line or the range.
+- Every rejection has a cause, and a valid sample has none. Every cause is true, and one that names a control names the nearest on that side, which failed. No true cause is left off, except where [NOTES.md](NOTES.md) says that only the first is listed.
 
-These are only tested: that the line is the least-squares fit to the usable calibrants, that the range reaches the lowest and highest of them, that the other causes are the right ones, reading the file, rounding and printing, and the exit codes. The tests compare the whole command with a separate model on generated runs. That rounding keeps a number inside the range is checked each time one is printed.
+Of the command, it's proved that no report is printed unless the whole file was accepted, and that a file whose contents are refused gives exit code 2.
+
+These are only tested:
+- Reading the options and the file, including which files are refused, and the value of each number.
+- Rounding and printing, including the words for each status and cause, and the name and line that are shown for a failed control.
+- The other exit codes.
+
+The tests compare both kinds of report with a separate model, to the last digit and cause, on generated runs with up to three compounds and long decimal numbers. That rounding keeps a number inside the range is checked each time one is printed.
 
 A run of 20,000 vials, 10 calibrants and 5 compounds takes about a second. Exact numbers grow with the count of calibrants, so 1,000 calibrants and 1,000 other vials take about 7 seconds for each compound.
