@@ -78,3 +78,14 @@ test "a damaged file is read or refused, with no panic or hang" (position: u16, 
     () => refusal(input),
   )
 }
+
+test "ditto marks can't hide the control between them" {
+  vials = """
+    Tea,sample,100,30,
+    ",sample,100,31,
+    QC,control,100,90,5
+    ",sample,100,30,
+    """
+  expect refusal("{header}\n{vials}")
+    == "line 3: a quote isn't closed on its line, and would hide the rows after it"
+}
