@@ -89,3 +89,26 @@ test "ditto marks can't hide the control between them" {
   expect refusal("{header}\n{vials}")
     == "line 3: a quote isn't closed on its line, and would hide the rows after it"
 }
+
+// The proofs start from the vials that were read, so they can't see one that's lost on the way.
+test "wherever two stray quotes land, the file is refused or each line is still a vial" {
+  lines: List<Text> = each(
+    [header, "S,sample,2,1,", "Q, control ,2,1,1", " S ,sample,2,1,"],
+    [
+      "type,a area,a known,internal standard,vial",
+      "sample,1,,2,S",
+      "control,1,1,2,Q",
+      "sample,1,,2, S ",
+    ],
+  )
+  file = lines.join(each("\n", "\r\n"))
+  for first in 0..=file.size {
+    for second in first..=file.size {
+      compounds = parse("{file[..first]}\"{file[first..second]}\"{file[second..]}") catch _ {
+        continue
+      }
+
+      expect compounds[0].injections.map(each => each.line_number) == [2, 3, 4]
+    }
+  }
+}
