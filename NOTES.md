@@ -27,5 +27,6 @@
 - A number in the file is 0 or more, has a decimal point and not a comma, and may have an exponent from -999 to 999.
 - The file is UTF-8. Columns may be in any order, headings and types in any case, and spaces around a cell are ignored. So are empty columns with no heading, and rows of nothing but commas and spaces, even above the headings. Any other column is refused, and so is any other row with more or fewer cells than the headings.
 - A file is refused if it has no vials, if a sample has a known concentration, or if a control's is 0.
+- A file is refused if a cell has both a line break and a comma, since two stray quotes would otherwise hide the rows between them.
 - Vials may share a name. The report tells them apart by their line in the file.
 - In `--csv` output, a name that a spreadsheet would run as a formula gets a ' in front.

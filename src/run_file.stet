@@ -42,11 +42,22 @@ fn read_compounds(text: Str) -> List<Compound> {
 // Moves to the next row that isn't blank. Spreadsheets leave rows that have nothing but commas.
 fn next_row(edit reader: csv.Reader) -> Bool {
   while reader.next() {
+    if reader.row.any(may_hide_rows) {
+      fail bad_line(
+        reader.line,
+        "a quote isn't closed on its line, and would hide the rows after it",
+      )
+    }
+
     if reader.row.any(cell => not unicode.trim(cell).is_empty()) { return true }
   }
 
   false
 }
+
+// Two stray quotes, such as ditto marks, make one cell of all the rows between them. A name may
+// have a line break or a comma, but with both it can't be told from those rows.
+fn may_hide_rows(cell: Text) -> Bool { cell.has('\n') and cell.has(',') }
 
 type Row { line_number: Int, headings: [Text], cells: [Text] }
 

@@ -112,3 +112,9 @@ test "wherever two stray quotes land, the file is refused or each line is still 
     }
   }
 }
+
+test "a name may have a line break or a comma" {
+  compounds = parse("{header}\n\"Well\nnorth\",sample,2,1,\n\"Well, south\",sample,2,1,")
+  expect compounds[0].injections.map(describe)
+    == ["2 Well\nnorth sample 1/2", "4 Well, south sample 1/2"]
+}
