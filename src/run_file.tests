@@ -118,3 +118,14 @@ test "a name may have a line break or a comma" {
   expect compounds[0].injections.map(describe)
     == ["2 Well\nnorth sample 1/2", "4 Well, south sample 1/2"]
 }
+
+test "spaces around a cell are ignored, even if it's in quotes" {
+  (before, after) = (each("", " ", "\t"), each("", "  "))
+  rows = [
+    ["vial", "type", "internal standard", "a area", "a known"],
+    ["Well,  north", "control", "2", "1", "5"],
+  ]
+  lines = rows.map(row => row.map(cell => "{before}\"{cell}\"{after}").join(","))
+  compounds = parse(each("", "\u{feff}") + lines.join(each("\n", "\r\n")))
+  expect compounds[0].injections.map(describe) == ["2 Well,  north control of 5 1/2"]
+}
