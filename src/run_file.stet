@@ -25,7 +25,8 @@ pub fn parse(contents: [u8]) -> List<Compound> {
 }
 
 fn read_compounds(text: Str) -> List<Compound> {
-  var reader = csv.reader(text, ',')
+  trimmed = csv.repair(text, ',', csv.Leniency { trim_around_quotes: true })
+  var reader = csv.reader(trimmed, ',')
   if not next_row(edit reader) { fail BadFile { message: "the file is empty" } }
   headings = copy reader.row
   layout = columns.find(headings)
