@@ -32,6 +32,34 @@ test "rounding never takes a value outside its range" {
   expect text_within(number("5.12345678"), low, high) == "5.12346"
 }
 
+// These digits make ties and carries, and the ends of the range begin with the value's digits.
+type Digit = Int where it is 0 | 4 | 5 | 9
+type Digits = List<Digit> where it.size <= 8
+
+test "a value gets the fewest digits, from six up, that round it inside its range" (
+  start: Digit,
+  middle: Digits,
+  ends: (Digits, Digits, Digits),
+  exponent: i8,
+  is_recurring: Bool,
+) {
+  var numbers = [ends.0, ends.1, ends.2].map(end => {
+    digits = (middle + end).map(digit => "{digit}").join("")
+    number("{"{start}".repeat(5)}.{digits}e{exponent}")
+  })
+
+  numbers.sort_with((a, b) => a.is_below(b))
+  [low, inside, high] = numbers else panic("there are three")
+  value = if is_recurring { inside.plus(high.minus(inside).over(Fraction.of(3))) } else { inside }
+
+  var digits = 6
+  while round(value, digits).value().is_below(low) or high.is_below(round(value, digits).value()) {
+    digits += 1
+  }
+
+  expect text_within(value, low, high) == round(value, digits).text()
+}
+
 test "exact text reads back as the same value" (units: u64, exponent: i8) {
   value = number("{units}e{exponent}")
   expect number(exact_text(value)).equals(value)

@@ -23,4 +23,19 @@ END
   grep ',sample,' out | cmp - expected
 }
 
-expect_every_digit "$(long_number 9)" 1
+# Wherever these are cut, they round away from the other end, and so out of the range.
+for digit in 1 4; do expect_every_digit "$(long_number $digit)" 2; done
+for digit in 5 9; do expect_every_digit "$(long_number $digit)" 1; done
+
+# Here every number is long, including the tolerance.
+low=$(long_number 1) middle=$(long_number 2) high=$(long_number 3) standard=$(long_number 7)
+cat > run.csv <<END
+vial,type,internal standard,a area,a known
+C1,calibrant,$standard,$low,$low
+C2,calibrant,$standard,$high,$high
+Q,control,$standard,$middle,$middle
+S,sample,$standard,$middle,
+Q,control,$standard,$middle,$middle
+END
+timeout 30 "$PROGRAM" run.csv --tolerance "$low" --csv > out
+grep -qx 'a,5,S,sample,,1.22222,valid,' out
