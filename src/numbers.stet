@@ -32,13 +32,11 @@ pub fn exact_text(value: Fraction) -> Text { round(value, value.numerator.decima
 pub fn text_within(value: Fraction, low: Fraction, high: Fraction) -> Text {
   require not value.is_below(low), not high.is_below(value)
 
-  var digits = usual_digits
-  loop {
-    rounded = round(value, digits)
-    shown = rounded.value()
-    if not shown.is_below(low) and not high.is_below(shown) { return rounded.text() }
-    digits += 1
-  }
+  usual = round(value, usual_digits)
+  if usual.is_within(low, high) { return usual.text() }
+  longer = usual.lengthen(value, low, high)
+  if not longer.is_within(low, high) { panic("it's lengthened until it's inside the range") }
+  longer.text()
 }
 
 // The number `units` * 10^`exponent`.
@@ -54,6 +52,46 @@ fn round(value: Fraction, digits: Int) -> Rounded {
 }
 
 fn Rounded.value(self) -> Fraction { Fraction.of_integer(@units).times(power_of_ten(@exponent)) }
+
+fn Rounded.is_within(self, low: Fraction, high: Fraction) -> Bool {
+  shown = @value()
+  not shown.is_below(low) and not high.is_below(shown)
+}
+
+// Rounds `value` to one more digit at a time, until that's between `low` and `high`. It's a long
+// division, since starting again for each digit would take minutes on a long number.
+fn Rounded.lengthen(self, value: Fraction, low: Fraction, high: Fraction) -> Rounded {
+  [step, exact, bottom, top] = scale_to_whole_numbers([power_of_ten(@exponent), value, low, high])
+    else panic("there's one for each fraction")
+  var units = @units, exponent = @exponent
+
+  // `rest` is what rounding took off, and has to be from `least` to `most`. All three grow tenfold
+  // with each digit, so that `step` is always the worth of the last one.
+  var rest = exact.sub(units.mul(step)), least = exact.sub(top), most = exact.sub(bottom)
+  while rest.compare(least) < 0 or rest.compare(most) > 0 {
+    (rest, least, most) = (rest.mul_int(10), least.mul_int(10), most.mul_int(10))
+
+    // This is from -5 to 5, and is even exactly when the new last digit is.
+    change = rest.div_rounded(step, :half_even) else panic("a power of ten is above 0")
+    rest = rest.sub(change.mul(step))
+    units = units.mul_int(10).add(change)
+    exponent -= 1
+  }
+
+  Rounded { units, exponent }
+}
+
+// Multiplies each fraction by the product of all their denominators.
+fn scale_to_whole_numbers(fractions: [Fraction]) -> List<Integer> {
+  List.filled_by(fractions.size, at => {
+    var product = fractions[at].numerator
+    for other_at, other in fractions {
+      if other_at != at { product = product.mul(other.denominator) }
+    }
+
+    product
+  })
+}
 
 fn Rounded.text(self) -> Text {
   sign = if @units.negative { "-" } else { "" }

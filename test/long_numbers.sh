@@ -1,5 +1,5 @@
 #!/bin/sh
-# Runs the built program on numbers of 20,000 digits. Each run takes about a second at most.
+# Runs the built program on numbers of 20,000 digits. Each run takes a few seconds.
 set -eu
 
 # Prints 1.DDD…, for a digit D.
