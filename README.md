@@ -47,6 +47,7 @@ A sample is `valid`, `too low`, `too high` or `invalid`, and only a valid one ha
 | 1 | The report is complete, and some sample's result is withheld. |
 | 2 | The options or the file can't be understood, and there's no report. |
 | 3 | The report couldn't be written. |
+| 141 | The report's reader closed the pipe early, as `head` does. |
 
 ## What's proved
 These are proved of each compound's analysis, from the areas that were read to the results before they're rounded and printed. The proofs rely on the `big` library's claims about its integers.
@@ -59,12 +60,15 @@ These are proved of each compound's analysis, from the areas that were read to t
 - A vial with no internal standard peak gets no number, is `invalid`, `fail` or `left out`, and has no part in the line or the range.
 - Every rejection has a cause, and a valid sample has none. Every cause is true, and one that names a control names the nearest on that side, which failed. No true cause is left off, except where [NOTES.md](NOTES.md) says that only the first is listed.
 
-Of the command, it's proved that no report is printed unless the whole file was accepted, and that a file whose contents are refused gives exit code 2.
+These are proved of the command:
+- No report is printed unless the file was accepted. A file that can't be read, or is refused, gives exit code 2.
+- Unless writing fails, every compound of an accepted file is analyzed, with the tolerance that was read from the options. The exit code is then 1 if any sample has no number, and 0 otherwise.
+- If writing the report fails, the exit code is 3, unless a closed pipe has already ended the command.
 
 These are only tested:
-- Reading the options and the file, including which files are refused, and the value of each number.
-- Rounding and printing, including the words for each status and cause, and the name and line that are shown for a failed control.
-- The other exit codes.
+- Reading the options and the file, including which files are refused, that no row is lost, and the value of each number.
+- Rounding and printing, including that each result is printed, the words for each status and cause, and the name and line that are shown for a failed control.
+- The exit codes for bad options and for a closed pipe.
 
 The tests compare both kinds of report with a separate model, to the last digit and cause, on generated runs with up to three compounds and long decimal numbers. That rounding keeps a number inside the range is checked each time one is printed.
 

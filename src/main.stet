@@ -44,11 +44,58 @@ fn report_error(exit_code: u8, message: Str) -> u8 {
   io.report(exit_code, "quantify: {system.unquoted_line(message)}")
 }
 
+// Returns whether any sample's result is withheld.
+fn print_report(compounds: [Compound], options: Options, print: fn([u8]) fails io.Error) -> Bool {
+  // Each compound is analyzed in turn, and none is left out.
+  claim before analyze(injections, _) {
+    compounds.get(analyze.calls.size) is some(next) and injections == next.injections
+  }
+
+  claim if succeeds { analyze.calls.size == compounds.size }
+  claim if succeeds {
+    result == any analyze(injections, _) returned found { found.withholds_a_sample(injections) }
+  }
+
+  var is_any_withheld = false
+  if options.csv { print(report.csv_header()) }
+  for at, compound in compounds {
+    invariant analyze.calls.size == at
+    invariant is_any_withheld
+      == any analyze(injections, _) returned found { found.withholds_a_sample(injections) }
+
+    analyzed = analyze(compound.injections, options.tolerance.value)
+    if analyzed.withholds_a_sample(compound.injections) { is_any_withheld = true }
+    if options.csv {
+      print(report.as_csv(compound, analyzed))
+    } else {
+      if at > 0 { print("\n") }
+      print(report.as_table(compound, analyzed))
+    }
+  }
+
+  is_any_withheld
+}
+
 fn main() -> u8 {
   // Nothing is reported until the whole file has been understood, and a refusal has its own code.
   claim before io.with_stdout(_) { run_file.parse returned _ }
   claim never uses Stdout except [io.with_stdout, cli.read, cli.report]
-  claim if run_file.parse failed { result == bad_input }
+  claim if read_run failed or run_file.parse failed { result == 2 }
+
+  // No step is skipped, and the exit code tells a script what to trust.
+  claim cli.read called
+  claim after cli.read returned _ { read_run called }
+  claim after read_run returned _ { io.with_stdout called }
+  claim if io.with_stdout failed { result == 3 }
+  claim not io.with_stdout returned _
+    or (result == 0 and print_report returned false)
+    or (result == 1 and print_report returned true)
+
+  // What's analyzed is what the file held, and the tolerance is the one that the analyst gave.
+  claim before print_report(compounds, _, _) { run_file.parse returned compounds }
+  claim before analyze(_, tolerance) {
+    any cli.read<Options> returned options { tolerance == options.tolerance.value }
+  }
 
   options = cli.read<Options>("quantify") catch e { return cli.report(e) }
   compounds = read_run(options.file) catch e {
@@ -60,17 +107,7 @@ fn main() -> u8 {
 
   var exit_code: u8 = 0
   io.with_stdout(print => {
-    if options.csv { print(report.csv_header()) }
-    for at, compound in compounds {
-      analyzed = analyze(compound.injections, options.tolerance.value)
-      if analyzed.withholds_a_sample(compound.injections) { exit_code = some_withheld }
-      if options.csv {
-        print(report.as_csv(compound, analyzed))
-      } else {
-        if at > 0 { print("\n") }
-        print(report.as_table(compound, analyzed))
-      }
-    }
+    if print_report(compounds, options, print) { exit_code = some_withheld }
   }) catch e {
     return report_error(output_lost, "the output is incomplete: {e}")
   }
