@@ -111,3 +111,22 @@ test "a reader that goes away ends the tool with 141" with scenarios {
     expect process.wait_for_exit(1m) == 141
   })
 }
+
+test "a failed read, a failed write or a kill is never taken for a whole report" with scenarios {
+  with_tool(() => {
+    whole = run_command("run.csv -t 5")
+    simulate(() => {
+      result = run_command("run.csv -t 5")
+      if result.stderr.starts_with("quantify: \"run.csv\": ") {
+        expect result.exit_code == 2 and result.stdout == ""
+      } else if result.stderr.starts_with("quantify: the output is incomplete: ") {
+        expect result.exit_code == 3 and whole.stdout.starts_with(result.stdout)
+      } else if result.exit_code == 137 {
+        // The simulation killed it.
+        expect result.stderr == "" and whole.stdout.starts_with(result.stdout)
+      } else {
+        expect result == whole
+      }
+    })
+  })
+}
