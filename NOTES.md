@@ -1,10 +1,15 @@
 # Notes
 
 ## Open questions
-- **Does a control pass if it's within tolerance but reads outside the calibrated range?** That happens to a control made at the top or bottom calibrant's level. The spec only asks for the tolerance, so it passes. Its reading is marked too high or too low, and has no number.
+- **Does a control pass if it's within tolerance but reads outside the calibrated range?** That happens to a control made at the top or bottom calibrant's level. The spec only asks for the tolerance, so it passes. Its reading is marked too high or too low, and has no number. There's no limit on how far outside: controls of 5,000 can vouch for a range of 1 to 10. The other choice is to fail a control whose known concentration is outside the range.
 - **What if a calibrant has no internal standard peak?** It's left out of the line and of the range, and the report says so. The other choice was to void the whole calibration.
 - **Can a control cover only some compounds?** No. A control with no known concentration for a compound fails for that compound. If it were skipped, a forgotten cell could hide a bad control.
-- **Does a calibrant of concentration 0 count?** Yes, so the range then starts at 0. A lab that doesn't want that should list its blanks as samples.
+- **Does a calibrant of concentration 0 count?** Yes, so the range then starts at 0, and a trace far below the lowest real calibrant gets a number. A lab that doesn't want that should list its blanks as samples.
+- **Does the line have to fit its calibrants well?** No, it only has to rise. A calibrant that's far off the line is still `used`, and only the controls can show it. The other choice is to hold each calibrant to a tolerance too.
+- **Should a control's reading get more digits when it's close to the tolerance?** It gets six, so at 10% a control of 5 that reads 5.5000001 is shown as 5.5 and fails, while an exact 5.5 passes.
+- **Should a run with no samples exit with 0 if its controls or its calibration fail?** It does, since no result is withheld. A script that checks an instrument this way would want 1.
+- **Is `--csv` for Excel or for other programs?** It has no byte-order mark, so Excel may garble a name such as β-carotene. It also keeps any control characters in a name, which the tables replace. Changing either would alter what a program reads.
+- **Should there be a limit on calibrants, or on a number's digits?** There's none, and exact arithmetic slows down with the square of either. README.md has the times. A limit would refuse such a file at once.
 
 ## Rules that must always hold
 1. A sample gets a number only if the nearest control before it and the nearest control after it both pass for that compound.

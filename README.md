@@ -72,4 +72,4 @@ These are only tested:
 
 The tests compare both kinds of report with a separate model, to the last digit and cause, on generated runs with up to three compounds and long decimal numbers. That rounding keeps a number inside the range is checked each time one is printed.
 
-A run of 20,000 vials, 10 calibrants and 5 compounds takes about a second. Exact numbers grow with the count of calibrants, so 1,000 calibrants and 1,000 other vials take about 7 seconds for each compound.
+A run of 20,000 vials, 10 calibrants and 5 compounds takes about a second. Exact numbers grow with the count of calibrants, so 1,000 calibrants and 1,000 other vials take about 7 seconds for each compound, and with 10,000 other vials they need 1 GB of memory. Extreme numbers are slow too: one of 20,000 digits can take a few seconds, and 160 calibrants and 160 controls with exponents of 999 take about a minute.
