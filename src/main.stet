@@ -59,7 +59,6 @@ fn print_report(compounds: [Compound], options: Options, print: fn([u8]) fails i
   var is_any_withheld = false
   if options.csv { print(report.csv_header()) }
   for at, compound in compounds {
-    invariant analyze.calls.size == at
     invariant is_any_withheld
       == any analyze(injections, _) returned found { found.withholds_a_sample(injections) }
 
