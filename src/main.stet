@@ -37,6 +37,10 @@ Percent is FromText {
 }
 
 fn read_run(file: cli.FileOrDash) -> List<Compound> {
+  // A read that fails partway is never taken for a shorter run.
+  claim before run_file.parse(contents) { io.Reader.read_all returned contents }
+  claim if succeeds { run_file.parse returned result }
+
   run_file.parse(io.reader_or_stdin(file.path()).read_all())
 }
 
