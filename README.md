@@ -49,6 +49,8 @@ A sample is `valid`, `too low`, `too high` or `invalid`, and only a valid one ha
 | 3 | The report couldn't be written. |
 | 141 | The report's reader closed the pipe early, as `head` does. |
 
+**The exit code speaks only of samples.** A run with no samples exits with 0 even if its controls or its calibration fail, so a script that checks an instrument has to read the controls' statuses.
+
 ## What's proved
 These are proved of each compound's analysis, from the areas that were read to the results before they're rounded and printed. The proofs rely on the `big` library's claims about its integers.
 - The line is the least-squares fit to the usable calibrants: no other line has a smaller sum of squared errors in their ratios. A compound has no line only if they have fewer than two concentrations, or their best line doesn't rise.
@@ -72,4 +74,4 @@ These are only tested:
 
 The tests compare both kinds of report with a separate model, to the last digit and cause, on generated runs with up to three compounds and long decimal numbers. That rounding keeps a number inside the range is checked each time one is printed.
 
-A run of 20,000 vials, 10 calibrants and 5 compounds takes about a second. Exact numbers grow with the count of calibrants, so 1,000 calibrants and 1,000 other vials take about 7 seconds for each compound, and with 10,000 other vials they need 1 GB of memory. Extreme numbers are slow too: one of 20,000 digits can take a few seconds, and 160 calibrants and 160 controls with exponents of 999 take about a minute.
+A run of 20,000 vials, 10 calibrants and 5 compounds takes about a second. There's no limit on calibrants or digits, but exact numbers grow with the count of calibrants, so 1,000 calibrants and 1,000 other vials take about 7 seconds for each compound, and with 10,000 other vials they need 1 GB of memory. Extreme numbers are slow too: one of 20,000 digits can take a few seconds, and 160 calibrants and 160 controls with exponents of 999 take about a minute.
