@@ -24,6 +24,7 @@ It's a CSV file with one row for each vial, in run order, like [examples/run.csv
 - `type` is `calibrant`, `control` or `sample`, and `internal standard` is that peak's area.
 - Each compound has two columns: `NAME area`, and `NAME known` for a calibrant's or a control's concentration. Results are in the same unit.
 - An area that's empty or 0 means that there was no peak.
+- A calibrant whose known concentration is 0 is a blank. It's `left out` of that compound's line and range.
 
 ## The report
 For each compound, one line is fitted to the calibrants' area ratios, by unweighted least squares. The file above gives:
@@ -54,7 +55,7 @@ A sample is `valid`, `too low`, `too high` or `invalid`, and only a valid one ha
 ## What's proved
 These are proved of each compound's analysis, from the areas that were read to the results before they're rounded and printed. The proofs rely on the `big` library's claims about its integers.
 - The line is the least-squares fit to the usable calibrants: no other line has a smaller sum of squared errors in their ratios. A compound has no line only if they have fewer than two concentrations, or their best line doesn't rise.
-- A calibrant is usable, and has the status `used`, exactly when it has an internal standard, a known concentration, and a peak unless that concentration is 0. The range runs from the lowest usable calibrant to the highest.
+- A calibrant is usable, and has the status `used`, exactly when it has an internal standard, a known concentration above 0 and a peak. The range runs from the lowest usable calibrant to the highest.
 - A control passes exactly when it reads within the tolerance.
 - A sample is `valid`, and gets a number, exactly when it reads inside the range and the nearest controls before and after it both pass. A failed control makes the samples on both sides `invalid`.
 - Between passing controls, a sample is `too high` exactly when it reads above the range, and `too low` exactly when it reads below it or has no peak. With no internal standard or no line, it's `invalid` whatever its area.

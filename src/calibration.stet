@@ -21,7 +21,8 @@ pub type Calibration = fitted(Line) | unfit(FitProblem)
 pub spec fn is_usable(injection: Injection) -> Bool {
   injection.role is :calibrant(some(known))
     and injection.standard_area.top() > 0
-    and (injection.area.top() > 0 or known.top() <= 0)
+    and known.top() > 0
+    and injection.area.top() > 0
 }
 
 // Each usable calibrant's known concentration, and its area divided by the internal standard's.
@@ -53,8 +54,8 @@ pub fn point(injection: Injection) -> Point? {
 
   :calibrant(some(known)) = injection.role else return none
 
-  // Only a calibrant with none of the compound should have no peak.
-  if known.is_positive() and not injection.has_peak() { return none }
+  // A blank would start the range at 0, though it doesn't show that any amount can be measured.
+  if not known.is_positive() or not injection.has_peak() { return none }
   Point { known, ratio: try injection.ratio() }
 }
 

@@ -25,8 +25,15 @@ test "an unusable calibrant, a control or a sample changes neither the line nor 
   expect describe([calibrant("1", "2"), other, calibrant("10", "20")]) == "2 0 1 10"
 }
 
-test "a calibrant of concentration 0 needs no peak" {
-  expect describe([calibrant("0", "0"), calibrant("10", "20")]) == "2 0 0 10"
+test "a blank has no part in the line or the range, and isn't one of its two concentrations" {
+  blank = calibrant(each("0", "0.00", ".0", "0e3", "0E-999"), each("0", "7"))
+  expect describe([blank, calibrant("1", "2"), calibrant("10", "20")]) == "2 0 1 10"
+  expect describe([blank, calibrant("10", "20")]) == "too_few_levels"
+}
+
+test "the smallest concentration above 0 isn't a blank" {
+  expect calibrate([calibrant("1e-999", "1"), calibrant("10", "20")]) is :fitted(line)
+    and line.low.equals(number("1e-999"))
 }
 
 test "a line needs two concentrations" {
@@ -46,7 +53,7 @@ test "the residuals sum to 0, alone and weighted by concentration" (rows: List<(
   :fitted(line) = calibrate(injections) else return
   var plain = Fraction.of(0), weighted = Fraction.of(0)
   for (known, area, standard) in rows {
-    if standard == 0 or (area == 0 and known > 0) { continue }
+    if standard == 0 or area == 0 or known == 0 { continue }
     (x, y) = (number("{known}e-1"), Fraction.of(area).over(Fraction.of(standard)))
     residual = y.minus(line.slope.times(x).plus(line.intercept))
     plain = plain.plus(residual)

@@ -24,6 +24,7 @@ pub type Cause =
   | too_low
   | too_high
   | no_known
+  | known_is_zero
   | outside_tolerance
   | no_control(Side)
   | control_failed(Side, position: Size)
@@ -55,6 +56,8 @@ pub fn of_calibrant(injection: Injection, known: Fraction?) -> Finding {
     :unreadable(:no_standard)
   } else if known is none {
     :no_known
+  } else if known is some(level) and not level.is_positive() {
+    :known_is_zero
   } else {
     :unreadable(:no_peak)
   }
@@ -148,7 +151,8 @@ pub spec fn is_reading_fault(cause: Cause, reading: Reading) -> Bool {
 pub spec fn is_calibrant_fault(cause: Cause, injection: Injection) -> Bool {
   if injection.standard_area.top() <= 0 { return cause == :unreadable(:no_standard) }
   :calibrant(some(known)) = injection.role else return cause == :no_known
-  cause == :unreadable(:no_peak) and injection.area.top() <= 0 and known.top() > 0
+  if known.top() <= 0 { return cause == :known_is_zero }
+  cause == :unreadable(:no_peak) and injection.area.top() <= 0
 }
 
 pub spec fn is_control_fault(

@@ -16,6 +16,13 @@ test "a calibrant that's left out says why" {
     == (:left_out, false, [:no_known])
 }
 
+test "a blank is left out with or without a peak, and lists only its first cause" {
+  (zero, area) = (number("0"), each("0", "2"))
+  expect of_calibrant(calibrant("0", area), zero).summary() == (:left_out, false, [:known_is_zero])
+  expect of_calibrant(calibrant("0", area, "0"), zero).summary()
+    == (:left_out, false, [:unreadable(:no_standard)])
+}
+
 test "a control shows its reading only inside the range" {
   (ten, eleven, twelve) = (number("10"), number("11"), number("12"))
   expect of_control(:in_range(eleven), ten, ten).summary() == (:passed, true, [])

@@ -72,6 +72,31 @@ test "a lab's run agrees with the model" (seed: u64) with scenarios {
   scenarios.run(main.main, autostart: false, () => { _ = check_drawn_run(seed) })
 }
 
+// Each row's number and status, for every compound in turn.
+fn results_of(run: [Vial]) -> List<List<Text>> {
+  csv.rows(expect_as_modeled(run, Amount { units: 15 }), ',')[1..].map(row => copy row[5..7])
+}
+
+test "a blank, whatever its areas, changes no other vial's number or status" (
+  seed: u64,
+  area: u32,
+  standard: u32,
+) with scenarios {
+  scenarios.run(main.main, autostart: false, () => {
+    var rng = random.new(seed)
+    var run = draw_run(edit rng)
+    without_blank = results_of(run)
+
+    at = rng.between(0, run.size)
+    peak = Peak { area: Amount { units: area }, known: Amount { units: 0 } }
+    peaks = List.filled(run[0].peaks.size, peak)
+    run.insert(at, Vial { kind: :calibrant, standard: Amount { units: standard }, peaks })
+    others =
+      results_of(run).chunks(run.size).list().flat_map(rows => copy rows[..at] + rows[at + 1..])
+    expect others == without_blank
+  })
+}
+
 // Without this, a change to the drawing could leave the test above with only invalid samples.
 test "the drawn runs reach every status and cause" with scenarios {
   scenarios.run(main.main, autostart: false, () => {
@@ -102,6 +127,7 @@ test "the drawn runs reach every status and cause" with scenarios {
       "used: ",
       "left out: no internal standard",
       "left out: no known",
+      "left out: known concentration is 0",
       "left out: no peak",
     ]
     expect outcomes.filter(outcome => not seen.any(each => each.starts_with(outcome))).is_empty()

@@ -61,6 +61,115 @@ test "--csv prints the same rows under one header" with scenarios {
   })
 }
 
+test "a trace between a blank and the lowest calibrant is too low" with scenarios {
+  input = """
+    vial,type,internal standard,a area,a known
+    Blank,calibrant,100,,0
+    C1,calibrant,100,100,1
+    C2,calibrant,100,1000,10
+    Q1,control,100,500,5
+    Trace,sample,100,0.1,
+    Edge,sample,100,100,
+    Q2,control,100,500,5
+
+    """
+  stdout = """
+    compound,line,vial,type,known,concentration,status,cause
+    a,2,Blank,calibrant,0,,left out,known concentration is 0
+    a,3,C1,calibrant,1,,used,
+    a,4,C2,calibrant,10,,used,
+    a,5,Q1,control,5,5,pass,
+    a,6,Trace,sample,,,too low,too low for the calibrated range
+    a,7,Edge,sample,,1,valid,
+    a,8,Q2,control,5,5,pass,
+
+    """
+  with_tool(() => {
+    expect run_command("- --tolerance 10 --csv", input: input)
+      == CommandResult { exit_code: 1, stdout }
+  })
+}
+
+test "a blank with a peak doesn't move the line" with scenarios {
+  input = """
+    vial,type,internal standard,a area,a known
+    Blank,calibrant,100,90,0.0
+    C1,calibrant,100,100,1
+    C2,calibrant,100,1000,10
+    Q1,control,100,500,5
+    S,sample,100,300,
+    Q2,control,100,500,5
+
+    """
+  stdout = """
+    compound,line,vial,type,known,concentration,status,cause
+    a,2,Blank,calibrant,0,,left out,known concentration is 0
+    a,3,C1,calibrant,1,,used,
+    a,4,C2,calibrant,10,,used,
+    a,5,Q1,control,5,5,pass,
+    a,6,S,sample,,3,valid,
+    a,7,Q2,control,5,5,pass,
+
+    """
+  with_tool(() => {
+    expect run_command("- --tolerance 10 --csv", input: input)
+      == CommandResult { exit_code: 0, stdout }
+  })
+}
+
+test "a blank and one other calibrant make no line" with scenarios {
+  input = """
+    vial,type,internal standard,a area,a known
+    Blank,calibrant,100,,0
+    C1,calibrant,100,1000,10
+    Q1,control,100,500,5
+
+    """
+  stdout = """
+    compound,line,vial,type,known,concentration,status,cause
+    a,2,Blank,calibrant,0,,left out,known concentration is 0
+    a,3,C1,calibrant,10,,used,
+    a,4,Q1,control,5,,fail,no calibration (fewer than two usable calibrant levels)
+
+    """
+  with_tool(() => {
+    expect run_command("- --tolerance 10 --csv", input: input)
+      == CommandResult { exit_code: 0, stdout }
+  })
+}
+
+test "a calibrant lists its first cause, and a control may pass far outside the range"
+    with scenarios {
+  input = """
+    vial,type,internal standard,a area,a known
+    B1,calibrant,,,0
+    B2,calibrant,100,0,0e3
+    C0,calibrant,100,,0.5
+    C1,calibrant,100,100,1
+    C2,calibrant,100,1000,10
+    Q1,control,100,50,0.5
+    S,sample,100,200,
+    Q2,control,100,500000,5000
+
+    """
+  stdout = """
+    compound,line,vial,type,known,concentration,status,cause
+    a,2,B1,calibrant,0,,left out,no internal standard peak
+    a,3,B2,calibrant,0,,left out,known concentration is 0
+    a,4,C0,calibrant,0.5,,left out,no peak
+    a,5,C1,calibrant,1,,used,
+    a,6,C2,calibrant,10,,used,
+    a,7,Q1,control,0.5,,pass,too low for the calibrated range
+    a,8,S,sample,,2,valid,
+    a,9,Q2,control,5000,,pass,too high for the calibrated range
+
+    """
+  with_tool(() => {
+    expect run_command("- --tolerance 10 --csv", input: input)
+      == CommandResult { exit_code: 0, stdout }
+  })
+}
+
 test "the exit code is 0 when every sample has its numbers" with scenarios {
   with_tool(() => { expect run_command("run.csv --tolerance 10").exit_code == 0 })
 }

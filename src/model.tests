@@ -31,7 +31,8 @@ fn Row.level(self) -> Amount { @known else panic("it has a known concentration")
 fn Row.reason_to_leave_out(self) -> Text? {
   if @standard.units == 0 { return "no internal standard peak" }
   known = @known else return "no known concentration"
-  if @area.units == 0 and known.units > 0 { "no peak" } else { none }
+  if known.units == 0 { return "known concentration is 0" }
+  if @area.units == 0 { "no peak" } else { none }
 }
 
 type Fit = line(Line) | no_line(Text)

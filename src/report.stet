@@ -88,6 +88,7 @@ fn cause_text(cause: Cause, injections: [Injection]) -> Text {
     :too_low => "too low for the calibrated range"
     :too_high => "too high for the calibrated range"
     :no_known => "no known concentration"
+    :known_is_zero => "known concentration is 0"
     :outside_tolerance => "outside the tolerance"
     :no_control(side) => "no control {side.name} it"
     :control_failed(side, at) =>

@@ -24,6 +24,7 @@ test "every status and cause is put into words" {
     Q3,control,10,110,5
     Q4,control,10,90,
     S8,sample,10,500,
+    B,calibrant,10,5,0
     """
   expect table_for(vials) == """
     a: ratio = 2 * concentration - 1, calibrated from 1 to 10
@@ -43,6 +44,7 @@ test "every status and cause is put into words" {
       14  Q3    control        5              6  fail      outside the tolerance
       15  Q4    control                       5  fail      no known concentration
       16  S8    sample                           invalid   too high for the calibrated range; control before it failed (Q4, line 15); no control after it
+      17  B     calibrant      0                 left out  known concentration is 0
 
     """
 }
