@@ -27,7 +27,9 @@ It's a CSV file with one row for each vial, in run order, like [examples/run.csv
 - A calibrant whose known concentration is 0 is a blank. It's `left out` of that compound's line and range.
 
 ## The report
-For each compound, one line is fitted to the calibrants' area ratios, by unweighted least squares. The file above gives:
+For each compound, one line is fitted to the calibrants' area ratios, by unweighted least squares. With `--tolerance 15`, the file above gives:
+
+    control tolerance: 15%
 
     caffeine: ratio = 0.0199542 * concentration + 0.00131242, calibrated from 1 to 50
     line  vial      type       known  concentration  status    cause
@@ -40,7 +42,7 @@ For each compound, one line is fitted to the calibrants' area ratios, by unweigh
        8  QC 2      control       25        24.7109  pass
        9  Cola      sample                           invalid   no internal standard peak; no control after it
 
-A sample is `valid`, `too low`, `too high` or `invalid`, and only a valid one has a number. The arithmetic is exact, and a reading that's exactly at the tolerance or at an end of the range is inside it. [NOTES.md](NOTES.md) has the finer rules.
+A sample is `valid`, `too low`, `too high` or `invalid`, and only a valid one has a number. The arithmetic is exact, and a reading that's exactly at the tolerance or at an end of the range is inside it. `--csv` prints the same rows for other programs, without the tolerance or the calibration. [NOTES.md](NOTES.md) has the finer rules.
 
 | Exit code | Meaning |
 |-|-|

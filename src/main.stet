@@ -61,8 +61,10 @@ fn print_report(compounds: [Compound], options: Options, print: fn([u8]) fails i
   }
 
   var is_any_withheld = false
-  if options.csv { print(report.csv_header()) }
-  for at, compound in compounds {
+  print(
+    if options.csv { report.csv_header() } else { report.tolerance_line(options.tolerance.value) }
+  )
+  for compound in compounds {
     invariant is_any_withheld
       == any analyze(injections, _) returned found { found.withholds_a_sample(injections) }
 
@@ -71,7 +73,7 @@ fn print_report(compounds: [Compound], options: Options, print: fn([u8]) fails i
     if options.csv {
       print(report.as_csv(compound, analyzed))
     } else {
-      if at > 0 { print("\n") }
+      print("\n")
       print(report.as_table(compound, analyzed))
     }
   }

@@ -18,6 +18,8 @@ fn with_tool(scene: fn()) {
 
 test "a control that fails for one compound leaves the others valid" with scenarios {
   stdout = """
+    control tolerance: 9.99%
+
     a: ratio = 0.1 * concentration + 0, calibrated from 1 to 10
     line  vial  type       known  concentration  status  cause
        2  C1    calibrant      1                 used
@@ -167,6 +169,91 @@ test "a calibrant lists its first cause, and a control may pass far outside the 
   with_tool(() => {
     expect run_command("- --tolerance 10 --csv", input: input)
       == CommandResult { exit_code: 0, stdout }
+  })
+}
+
+test "a vial that's a blank for one compound is used for another" with scenarios {
+  input = """
+    vial,type,internal standard,a area,a known,b area,b known
+    C1,calibrant,100,100,1,,0
+    C2,calibrant,100,500,5,200,1
+    C3,calibrant,100,1000,10,800,4
+    Q1,control,100,500,5,400,2
+    S,sample,100,300,,100,
+    Q2,control,100,520,5,410,2
+
+    """
+  stdout = """
+    control tolerance: 7.5%
+
+    a: ratio = 1 * concentration + 0, calibrated from 1 to 10
+    line  vial  type       known  concentration  status  cause
+       2  C1    calibrant      1                 used
+       3  C2    calibrant      5                 used
+       4  C3    calibrant     10                 used
+       5  Q1    control        5              5  pass
+       6  S     sample                        3  valid
+       7  Q2    control        5            5.2  pass
+
+    b: ratio = 2 * concentration + 0, calibrated from 1 to 4
+    line  vial  type       known  concentration  status    cause
+       2  C1    calibrant      0                 left out  known concentration is 0
+       3  C2    calibrant      1                 used
+       4  C3    calibrant      4                 used
+       5  Q1    control        2              2  pass
+       6  S     sample                           too low   too low for the calibrated range
+       7  Q2    control        2           2.05  pass
+
+    """
+  with_tool(() => {
+    expect run_command("- --tolerance 7.50%", input: input)
+      == CommandResult { exit_code: 1, stdout }
+  })
+}
+
+test "the tolerance is stated without its exponent, even if there's no line" with scenarios {
+  input = """
+    vial,type,internal standard,a area,a known
+    C1,calibrant,100,100,1
+    Q1,control,100,700,5
+
+    """
+  stdout = """
+    control tolerance: 10%
+
+    a: no calibration (fewer than two usable calibrant levels)
+    line  vial  type       known  concentration  status  cause
+       2  C1    calibrant      1                 used
+       3  Q1    control        5                 fail    no calibration (fewer than two usable calibrant levels)
+
+    """
+  with_tool(() => {
+    expect run_command("- --tolerance 1e1", input: input) == CommandResult { exit_code: 0, stdout }
+  })
+}
+
+test "the tolerance is stated with all its digits, no exponent and no trailing zeros"
+    with scenarios {
+  (given, stated) = each(
+    ("0.00", "0"),
+    ("100.0%", "100"),
+    ("015", "15"),
+    ("2.5E-7", "0.00000025"),
+    ("1234567e2", "123456700"),
+    ("9.99999999999999999999990", "9.9999999999999999999999"),
+  )
+  with_tool(() => {
+    expect run_command("run.csv -t {given}").stdout
+      .starts_with("control tolerance: {stated}%\n\na: ")
+  })
+}
+
+test "of two tolerances, the last is stated and judges the controls" with scenarios {
+  with_tool(() => {
+    (strict, lenient) =
+      (run_command("run.csv -t 20 --tolerance 5"), run_command("run.csv -t 5 -t 20"))
+    expect strict.exit_code == 1 and strict.stdout.starts_with("control tolerance: 5%\n")
+    expect lenient.exit_code == 0 and lenient.stdout.starts_with("control tolerance: 20%\n")
   })
 }
 

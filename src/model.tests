@@ -177,7 +177,8 @@ fn words_by_line(text: Str) -> List<Text> {
 
 // Expects every cell of the CSV, every word of the tables, and the exit code. Returns the CSV.
 pub fn expect_as_modeled(run: [Vial], percent: Amount) -> Text {
-  var cells = List<List<Text>>(), tables = List<Text>(), exit_code = 0
+  var cells = List<List<Text>>(), exit_code = 0
+  var tables: List<Text> = ["control tolerance: {percent.plain()}%\n"]
   for compound in 0..run[0].peaks.size {
     rows = rows_for(run, compound)
     fitted = fit(rows)

@@ -5,11 +5,17 @@ import unicode
 import ./analysis { Analysis }
 import ./calibration { Calibration, FitProblem }
 import ./finding { Cause, Finding }
+import ./fraction { Fraction }
 import ./injection { Injection }
 import ./numbers
 import ./run_file { Compound }
 
 const headings: List<Text> = ["line", "vial", "type", "known", "concentration", "status", "cause"]
+
+// Returns the line that goes above the tables.
+pub fn tolerance_line(tolerance_percent: Fraction) -> Text {
+  "control tolerance: {numbers.exact_text(tolerance_percent)}%\n"
+}
 
 // Returns a line about the calibration, and then a table with a row for each vial.
 pub fn as_table(compound: Compound, analysis: Analysis) -> Text {

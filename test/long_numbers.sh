@@ -39,3 +39,7 @@ Q,control,$standard,$middle,$middle
 END
 timeout 30 "$PROGRAM" run.csv --tolerance "$low" --csv > out
 grep -qx 'a,5,S,sample,,1.22222,valid,' out
+
+# The tables state every digit of the tolerance.
+timeout 30 "$PROGRAM" run.csv --tolerance "$low" > out
+test "$(head -n 1 out)" = "control tolerance: $low%"

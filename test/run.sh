@@ -28,6 +28,7 @@ QC 2,control,100,55,5
 END
 
 expect_exit 0 "$PROGRAM" run.csv --tolerance 10
+expect_text out 'control tolerance: 10%'
 expect_text out '2.5  valid'
 
 expect_exit 1 "$PROGRAM" - --tolerance 5 < run.csv
