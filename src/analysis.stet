@@ -2,7 +2,7 @@
 import ./calibration { Calibration, calibrate, is_calibrated_at, is_fit_of, is_usable, points_of }
 import ./controls { has_no_control, is_nearest_after, is_nearest_before, reads_within }
 import ./finding { Bracket, Cause, Finding }
-import ./fraction { Fraction }
+import ./fraction { Fraction, at_most }
 import ./injection { Injection }
 import ./reading { Reading, is_on_line, measure }
 
@@ -134,6 +134,19 @@ pub fn analyze(injections: [Injection], tolerance_percent: Fraction) -> Analysis
   claim every at, injection in injections {
     if injection.standard_area.top() <= 0 {
       result.findings[at].status is :invalid | :failed | :left_out
+    }
+  }
+
+  // Nobody is given a number for less than some calibrant showed to be measurable.
+  claim every found in result.findings {
+    if found.concentration is some(value) {
+      any injection in injections {
+        injection.role is :calibrant(some(known))
+          and known.top() > 0
+          and injection.area.top() > 0
+          and injection.standard_area.top() > 0
+          and at_most(known, value)
+      }
     }
   }
 

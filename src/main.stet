@@ -60,6 +60,12 @@ fn print_report(compounds: [Compound], options: Options, print: fn([u8]) fails i
     result == any analyze(injections, _) returned found { found.withholds_a_sample(injections) }
   }
 
+  // The tables have one stated tolerance, and every control is judged by it. CSV has none.
+  claim report.tolerance_line.calls.size <= if options.csv { 0 } else { 1 }
+  claim before analyze(_, judged_by) {
+    options.csv or any report.tolerance_line(stated) returned _ { stated == judged_by }
+  }
+
   var is_any_withheld = false
   print(
     if options.csv { report.csv_header() } else { report.tolerance_line(options.tolerance.value) }
