@@ -6,6 +6,8 @@ import ./fraction { Fraction, at_most }
 import ./injection { Injection }
 import ./reading { Reading, is_on_line, measure }
 
+part blank_proof
+
 // There's one finding for each injection, in the same order.
 pub data Analysis { calibration: Calibration, findings: List<Finding> }
 
@@ -56,6 +58,7 @@ pub fn analyze(injections: [Injection], tolerance_percent: Fraction) -> Analysis
 
   // The line is the least-squares fit to the usable calibrants, or there's a true reason for none.
   claim is_fit_of(result.calibration, points_of(injections))
+  claim result.calibration == calibrate(injections)
 
   // The range is that of the usable calibrants, which are the ones that are reported as used.
   claim if result.calibration is :fitted(line) { line.has_range_of(injections) }
@@ -75,6 +78,16 @@ pub fn analyze(injections: [Injection], tolerance_percent: Fraction) -> Analysis
         and line.covers(value)
         and is_calibrated_at(injections, line.low)
         and is_calibrated_at(injections, line.high)
+    }
+  }
+
+  // A number is the vial's own reading. A control in range always has one, and a calibrant never.
+  claim every at, injection in injections {
+    reading = measure(injection, result.calibration)
+    if result.findings[at].concentration is some(value) {
+      reading == :in_range(value) and injection.role is not :calibrant(_)
+    } else {
+      not (reading is :in_range(_) and injection.role is :control(_))
     }
   }
 

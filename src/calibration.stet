@@ -87,8 +87,12 @@ pub fn calibrate(injections: [Injection]) -> Calibration {
   claim if result is :fitted(line) { line.has_range_of(injections) }
   claim is_fit_of(result, points_of(injections))
 
+  // Nothing but the usable calibrants has any effect.
+  claim result == fit(injections.filter_map(each => point(each)))
+
   var points = List<Point>()
   for at, injection in injections {
+    invariant points == injections[..at].filter_map(each => point(each))
     invariant exact_points(points) == points_of(injections[..at])
     invariant every each in points { is_calibrated_at(injections, each.known) }
     invariant every done in injections[..at] {
