@@ -58,6 +58,7 @@ A sample is `valid`, `too low`, `too high` or `invalid`, and only a valid one ha
 These are proved of each compound's analysis, from the areas that were read to the results before they're rounded and printed. The proofs rely on the `big` library's claims about its integers.
 - The line is the least-squares fit to the usable calibrants: no other line has a smaller sum of squared errors in their ratios. A compound has no line only if they have fewer than two concentrations, or their best line doesn't rise.
 - A calibrant is usable, and has the status `used`, exactly when it has an internal standard, a known concentration above 0 and a peak. The range runs from the lowest usable calibrant to the highest.
+- No number is below the lowest usable calibrant, which is above 0. Adding or removing a blank, whatever its areas and wherever it is in the run, changes neither the line nor any other vial's number or status.
 - A control passes exactly when it reads within the tolerance.
 - A sample is `valid`, and gets a number, exactly when it reads inside the range and the nearest controls before and after it both pass. A failed control makes the samples on both sides `invalid`.
 - Between passing controls, a sample is `too high` exactly when it reads above the range, and `too low` exactly when it reads below it or has no peak. With no internal standard or no line, it's `invalid` whatever its area.
@@ -68,6 +69,7 @@ These are proved of each compound's analysis, from the areas that were read to t
 These are proved of the command:
 - No report is printed unless the file was accepted. A file that can't be read, or is refused, gives exit code 2.
 - Unless writing fails, every compound of an accepted file is analyzed, with the tolerance that was read from the options. The exit code is then 1 if any sample has no number, and 0 otherwise.
+- Without `--csv`, the tolerance line is made once, from the same value that every control is judged by. With `--csv`, it isn't made. Its digits, and that it's printed first, are only tested.
 - If writing the report fails, the exit code is 3, unless a closed pipe has already ended the command.
 
 These are only tested:
