@@ -52,10 +52,7 @@ proof fn blank_adds_no_point(run: [Injection], longer: [Injection], at: Size, co
   claim longer[..moved(count, at)].filter_map(each => calibration.point(each))
     == run[..count].filter_map(each => calibration.point(each))
 
-  if count > 0 {
-    blank_adds_no_point(run, longer, at, count - 1)
-    prove calibration.point(run[count - 1]) == calibration.point(longer[moved(count - 1, at)])
-  }
+  if count > 0 { blank_adds_no_point(run, longer, at, count - 1) }
 }
 
 proof fn blank_changes_no_bracket(
@@ -84,6 +81,7 @@ proof fn blank_changes_no_bracket(
     has_no_control(run, other + 1, control)
       == has_no_control(longer, moved(other, at) + 1, moved(control, at))
   } by {
+    // This mirrors the step above, for the controls that come after the vial.
     blank_is_no_control(run, longer, at, other, control)
   }
 
@@ -100,6 +98,5 @@ proof fn blank_is_no_control(run: [Injection], longer: [Injection], at: Size, fr
   claim has_no_control(run, from + 1, to)
     == has_no_control(longer, moved(from, at) + 1, moved(to, at))
 
-  prove every each in 0..run.size { run[each].role == longer[moved(each, at)].role }
   prove every each in at + 1..longer.size { longer[each].role == run[each - 1].role }
 }
