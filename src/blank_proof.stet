@@ -31,6 +31,8 @@ pub proof fn blank_changes_no_result(
 
   spec without = analyze(run, tolerance_percent).findings
   spec with_blank = analyze(longer, tolerance_percent).findings
+  claim analyze(longer, tolerance_percent).calibration
+    == analyze(run, tolerance_percent).calibration
   claim with_blank[moved(other, at)].status == without[other].status
   claim with_blank[moved(other, at)].concentration == without[other].concentration
 
