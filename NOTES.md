@@ -1,7 +1,7 @@
 # Notes
 
 ## Open questions
-There are none.
+- Should a bad value be refused even when a later one replaces it, as in `--weight 1/y --weight 1/x`? For now only the last value of `--weight` or `--calibrant-tolerance` is read, as with `--tolerance`, so that's accepted.
 
 ## Rules that must always hold
 1. A sample gets a number only if the nearest control before it and the nearest control after it both pass for that compound.
@@ -14,13 +14,20 @@ There are none.
 8. No number is ever given below the lowest usable calibrant that's above 0.
 9. Adding or removing a calibrant of concentration 0 changes no other vial's number or status for that compound.
 10. The tolerance that the report states is the one that the controls were judged by.
+11. With a calibrant tolerance, no concentration is given unless every used calibrant is inside it on that same line, and they have three concentrations and are at least three quarters of the usable ones.
+12. A rejected calibrant has no part in the line or the range.
+13. The line is the best fit to the used calibrants, under the weight that was asked for and that the report states.
 
 ## Other rules
 - All of a compound's calibrants make one line, wherever they are in the run. Calibrants need no controls around them, and don't count as controls.
-- A line needs usable calibrants at two or more concentrations, and has to rise. Without one, that compound's controls fail and its samples are invalid.
-- A line doesn't have to fit well. A calibrant that's far off it is still used.
+- A line needs usable calibrants at two or more concentrations, or three with a calibrant tolerance, and has to rise. Without one, that compound's controls fail and its samples are invalid.
+- Without a calibrant tolerance, a line doesn't have to fit well. A calibrant that's far off it is still used.
+- With a calibrant tolerance, a compound with no line gives only the first of these causes: more than a quarter rejected, fewer than three levels (even if it has no calibrants at all), and a line that doesn't rise.
+- The calibrant to reject is chosen by the error that the rest leave, even if their line doesn't rise.
+- A rejected calibrant isn't a failed control, and the same vial may be used for another compound. The calibrants that remain are `used`, even if they give no line.
+- A deviation has one decimal place, with a tie going to the even digit, and is never `-0.0`. It gets no more digits for being close to the tolerance, so at 15% a calibrant that's rejected may show `15.0`.
 - A calibrant is left out for a compound if it has no internal standard peak, no known concentration, a known concentration of 0 or no peak. It lists only the first of those causes, in that order.
-- A calibrant that's left out has no part in that compound's line or range, and doesn't count toward its two concentrations. The same vial may still be used for another compound.
+- A calibrant that's left out has no part in that compound's line or range, and counts neither toward its concentrations nor toward the quarter that may be rejected. The same vial may still be used for another compound.
 - A control with no known concentration for a compound fails for that compound.
 - A sample with no peak for a compound is too low, whatever the line gives for a ratio of 0. A control with no peak fails.
 - A sample that's out of range and also lacks a passing control has the status invalid, since "too low" could be taken for a trusted result. Its causes list both.
@@ -28,11 +35,11 @@ There are none.
 - A control's reading is shown if it's inside the range, even if the control fails. Outside the range, its cause says too high or too low, even if it passes.
 - Decisions use the exact value. It's printed to six significant digits, with a tie going to the even digit and no trailing zeros, or to more digits if six would round it out of the range.
 - A control's reading gets no more digits for being close to the tolerance. At 10%, a control of 5 that reads 5.5000001 is shown as 5.5 and fails.
-- Without `--csv`, the report begins with a line such as `control tolerance: 7.5%`, and then an empty line. The tolerance is written as a known concentration is, with all its digits, no exponent and no trailing zeros. If the option is given twice, the last one counts and is shown.
+- Without `--csv`, the report begins with a line such as `control tolerance: 7.5%`, then `calibrant tolerance: 15%` if that's given, then `weight: 1/x` unless it's `none`, and then an empty line. A tolerance is written as a known concentration is, with all its digits, no exponent and no trailing zeros. If an option is given twice, the last one counts and is shown.
 - The exit code speaks only of samples, so a run with none exits with 0 even if its controls or its calibration fail.
 - A number in the file is 0 or more, has no sign (not even as -0), has a decimal point and not a comma, and may have an exponent from -999 to 999. There's no limit on its digits, or on the count of calibrants.
 - The file is UTF-8. Columns may be in any order, headings and types in any case, and spaces around a cell are ignored. So are empty columns with no heading, and rows of nothing but commas and spaces, even above the headings. Any other column is refused, and so is any other row with more or fewer cells than the headings.
 - A file is refused if it has no vials, if a sample has a known concentration, or if a control's is 0.
 - A file is refused if a cell has both a line break and a comma, since two stray quotes would otherwise hide the rows between them.
 - Vials may share a name. The report tells them apart by their line in the file.
-- `--csv` output is for other programs. It has no tolerance line and no byte-order mark, and keeps control characters in names. A name that a spreadsheet would run as a formula gets a ' in front.
+- `--csv` output is for other programs. It has no tolerance or weight lines and no byte-order mark, and keeps control characters in names. A name that a spreadsheet would run as a formula gets a ' in front, and a negative deviation doesn't.
