@@ -1,5 +1,7 @@
 // Quantifies one compound across a whole run.
-import ./calibration { Calibration, calibrate, is_calibrated_at, is_fit_of, is_usable, points_of }
+import ./calibration {
+  Calibration, Method, calibrate, is_calibrated_at, is_fit_of, is_usable, points_of,
+}
 import ./controls { has_no_control, is_nearest_after, is_nearest_before, reads_within }
 import ./finding { Bracket, Cause, Finding }
 import ./fraction { Fraction, at_most }
@@ -53,12 +55,16 @@ pub spec fn has_failed(findings: [Finding], at: Size) -> Bool {
   at < findings.size and findings[at].status == :failed
 }
 
-pub fn analyze(injections: [Injection], tolerance_percent: Fraction) -> Analysis {
+pub fn analyze(
+  injections: [Injection],
+  tolerance_percent: Fraction,
+  method: Method = Method {},
+) -> Analysis {
   claim result.findings.size == injections.size
 
   // The line is the least-squares fit to the usable calibrants, or there's a true reason for none.
-  claim is_fit_of(result.calibration, points_of(injections))
-  claim result.calibration == calibrate(injections)
+  claim is_fit_of(result.calibration, points_of(injections, method.weight))
+  claim result.calibration == calibrate(injections, method)
 
   // The range is that of the usable calibrants, which are the ones that are reported as used.
   claim if result.calibration is :fitted(line) { line.has_range_of(injections) }
@@ -175,7 +181,7 @@ pub fn analyze(injections: [Injection], tolerance_percent: Fraction) -> Analysis
     }
   }
 
-  calibration = calibrate(injections)
+  calibration = calibrate(injections, method)
   readings = injections.map(injection => measure(injection, calibration))
   (before, after) = (controls.nearest_before(injections), controls.nearest_after(injections))
   findings = List.filled_by(injections.size, at => match injections[at].role {

@@ -26,20 +26,22 @@ pub proof fn blank_changes_no_result(
   at: Size,
   other: Size,
   tolerance_percent: Fraction,
+  method: Method,
 ) {
   require adds_blank(run, longer, at), other < run.size
 
-  spec without = analyze(run, tolerance_percent).findings
-  spec with_blank = analyze(longer, tolerance_percent).findings
-  claim analyze(longer, tolerance_percent).calibration
-    == analyze(run, tolerance_percent).calibration
+  spec without = analyze(run, tolerance_percent, method).findings
+  spec with_blank = analyze(longer, tolerance_percent, method).findings
+  claim analyze(longer, tolerance_percent, method).calibration
+    == analyze(run, tolerance_percent, method).calibration
   claim with_blank[moved(other, at)].status == without[other].status
   claim with_blank[moved(other, at)].concentration == without[other].concentration
 
-  blank_adds_no_point(run, longer, at, run.size)
-  prove calibrate(longer) == calibrate(run)
+  blank_adds_no_point(run, longer, at, run.size, method)
+  prove calibrate(longer, method) == calibrate(run, method)
   prove every each in 0..run.size {
-    measure(run[each], calibrate(run)) == measure(longer[moved(each, at)], calibrate(run))
+    measure(run[each], calibrate(run, method))
+      == measure(longer[moved(each, at)], calibrate(run, method))
   }
 
   prove every each in 0..run.size {
@@ -49,12 +51,18 @@ pub proof fn blank_changes_no_result(
   blank_changes_no_bracket(run, longer, at, other, without, with_blank)
 }
 
-proof fn blank_adds_no_point(run: [Injection], longer: [Injection], at: Size, count: Size) {
+proof fn blank_adds_no_point(
+  run: [Injection],
+  longer: [Injection],
+  at: Size,
+  count: Size,
+  method: Method,
+) {
   require adds_blank(run, longer, at), count <= run.size
-  claim longer[..moved(count, at)].filter_map(each => calibration.point(each))
-    == run[..count].filter_map(each => calibration.point(each))
+  claim longer[..moved(count, at)].filter_map(each => calibration.point(each, method.weight))
+    == run[..count].filter_map(each => calibration.point(each, method.weight))
 
-  if count > 0 { blank_adds_no_point(run, longer, at, count - 1) }
+  if count > 0 { blank_adds_no_point(run, longer, at, count - 1, method) }
 }
 
 proof fn blank_changes_no_bracket(

@@ -1,8 +1,12 @@
-// Fits a straight line to a compound's calibrants, by unweighted least squares.
+// Fits a straight line to a compound's calibrants, by weighted least squares.
 import ./fraction { Fraction, at_most }
 import ./injection { Injection }
 import ./least_squares { ExactPoint, Point, exact_points, has_two_levels, is_best_fit }
 import ./rational { Rational }
+import ./weight { Weight }
+
+// How the analyst wants the line to be fitted.
+pub data Method { weight: Weight = :equal }
 
 // ratio = slope * concentration + intercept. The calibrated range is `low` to `high`, with both
 // ends included.
@@ -25,12 +29,13 @@ pub spec fn is_usable(injection: Injection) -> Bool {
     and injection.area.top() > 0
 }
 
-// Each usable calibrant's known concentration, and its area divided by the internal standard's.
-pub spec fn points_of(injections: [Injection]) -> [ExactPoint] {
+// Each usable calibrant's known concentration, ratio to the internal standard and weight.
+pub spec fn points_of(injections: [Injection], weight: Weight) -> [ExactPoint] {
   last = injections.last() else return []
-  rest = points_of(injections[..injections.size - 1])
+  rest = points_of(injections[..injections.size - 1], weight)
   if is_usable(last) and last.role is :calibrant(some(known)) {
-    rest + [ExactPoint { x: rational.of(known), y: exact_ratio(last) }]
+    x = rational.of(known)
+    rest + [ExactPoint { x, y: exact_ratio(last), weight: weight.exactly_at(x) }]
   } else {
     rest
   }
@@ -46,17 +51,19 @@ spec fn exact_ratio(injection: Injection) -> Rational {
 }
 
 // Returns what an injection adds to the fit, which is none unless it's a usable calibrant.
-pub fn point(injection: Injection) -> Point? {
+pub fn point(injection: Injection, weight: Weight) -> Point? {
   claim (result is not none) == is_usable(injection)
   claim if result is some(used) {
-    injection.role == :calibrant(used.known) and rational.of(used.ratio) == exact_ratio(injection)
+    injection.role == :calibrant(used.known)
+      and rational.of(used.ratio) == exact_ratio(injection)
+      and rational.of(used.weight) == weight.exactly_at(rational.of(used.known))
   }
 
   :calibrant(some(known)) = injection.role else return none
 
   // A blank would start the range at 0, though it doesn't show that any amount can be measured.
   if not known.is_positive() or not injection.has_peak() { return none }
-  Point { known, ratio: try injection.ratio() }
+  Point { known, ratio: try injection.ratio(), weight: weight.at(known) }
 }
 
 pub spec fn is_calibrated_at(injections: [Injection], level: Fraction) -> Bool {
@@ -83,17 +90,17 @@ pub spec fn is_fit_of(calibration: Calibration, points: [ExactPoint]) -> Bool {
   }
 }
 
-pub fn calibrate(injections: [Injection]) -> Calibration {
+pub fn calibrate(injections: [Injection], method: Method = Method {}) -> Calibration {
   claim if result is :fitted(line) { line.has_range_of(injections) }
-  claim is_fit_of(result, points_of(injections))
+  claim is_fit_of(result, points_of(injections, method.weight))
 
   // Nothing but the usable calibrants has any effect.
-  claim result == fit(injections.filter_map(each => point(each)))
+  claim result == fit(injections.filter_map(each => point(each, method.weight)))
 
   var points = List<Point>()
   for at, injection in injections {
-    invariant points == injections[..at].filter_map(each => point(each))
-    invariant exact_points(points) == points_of(injections[..at])
+    invariant points == injections[..at].filter_map(each => point(each, method.weight))
+    invariant exact_points(points) == points_of(injections[..at], method.weight)
     invariant every each in points { is_calibrated_at(injections, each.known) }
     invariant every done in injections[..at] {
       if is_usable(done) {
@@ -101,7 +108,7 @@ pub fn calibrate(injections: [Injection]) -> Calibration {
       }
     }
 
-    if point(injection) is some(used) { points.push(used) }
+    if point(injection, method.weight) is some(used) { points.push(used) }
   }
 
   fit(points)

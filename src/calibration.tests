@@ -47,15 +47,17 @@ test "a line has to rise" {
 }
 
 // These two equations define the least-squares line, and don't share the code's formula.
-test "the residuals sum to 0, alone and weighted by concentration" (rows: List<(u8, u16, u8)>) {
+test "the weighted residuals sum to 0, alone and times concentration" (rows: List<(u8, u16, u8)>) {
+  (weight, power) = each((Weight.equal, 0), (Weight.inverse, 1), (Weight.inverse_square, 2))
   injections =
     rows.map(((known, area, standard)) => calibrant("{known}e-1", "{area}", "{standard}"))
-  :fitted(line) = calibrate(injections) else return
+  :fitted(line) = calibrate(injections, Method { weight }) else return
   var plain = Fraction.of(0), weighted = Fraction.of(0)
   for (known, area, standard) in rows {
     if standard == 0 or area == 0 or known == 0 { continue }
     (x, y) = (number("{known}e-1"), Fraction.of(area).over(Fraction.of(standard)))
-    residual = y.minus(line.slope.times(x).plus(line.intercept))
+    var residual = y.minus(line.slope.times(x).plus(line.intercept))
+    for _ in 0..power { residual = residual.over(x) }
     plain = plain.plus(residual)
     weighted = weighted.plus(residual.times(x))
     expect not x.is_below(line.low) and not line.high.is_below(x)

@@ -48,18 +48,16 @@ pub fn of_calibrant(injection: Injection, known: Fraction?) -> Finding {
     result.causes.has(cause) == is_calibrant_fault(cause, injection)
   }
 
-  if calibration.point(injection) is not none {
-    return Finding { status: :used, concentration: none, causes: [] }
-  }
-
   cause: Cause = if not injection.has_standard() {
     :unreadable(:no_standard)
   } else if known is none {
     :no_known
   } else if known is some(level) and not level.is_positive() {
     :known_is_zero
-  } else {
+  } else if not injection.has_peak() {
     :unreadable(:no_peak)
+  } else {
+    return Finding { status: :used, concentration: none, causes: [] }
   }
 
   Finding { status: :left_out, concentration: none, causes: [cause] }

@@ -4,7 +4,7 @@ import csv
 import random { Rng }
 import server/scenarios
 import ./main
-import ./model { Kind, Peak, Vial, expect_as_modeled }
+import ./model { Fitting, Kind, Peak, Vial, expect_as_modeled }
 import ./model_numbers { Amount }
 
 // A known concentration has up to eight digits, which is more than a result is usually given.
@@ -62,14 +62,19 @@ fn draw_run(edit rng: Rng) -> List<Vial> {
   run
 }
 
-fn check_drawn_run(seed: u64) -> Text {
+fn check_drawn_run(seed: u64, fitting: Fitting = Fitting {}) -> Text {
   var rng = random.new(seed)
   run = draw_run(edit rng)
-  expect_as_modeled(run, Amount { units: rng.between(0, 4000), exponent: -2 })
+  expect_as_modeled(run, Amount { units: rng.between(0, 4000), exponent: -2 }, fitting)
 }
 
 test "a lab's run agrees with the model" (seed: u64) with scenarios {
   scenarios.run(main.main, autostart: false, () => { _ = check_drawn_run(seed) })
+}
+
+test "a lab's run agrees with the model under any weight" (seed: u64, fitting: Fitting)
+    with scenarios {
+  scenarios.run(main.main, autostart: false, () => { _ = check_drawn_run(seed, fitting) })
 }
 
 // Each row's number and status, for every compound in turn.

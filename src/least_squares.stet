@@ -1,23 +1,28 @@
-// Finds the straight line that's closest to some points, by unweighted least squares.
+// Finds the straight line that's closest to some points, by weighted least squares.
 import ./fraction { Fraction }
 import ./rational { Rational }
 import ./whole_fit { Sums, WholeLine, WholePoint, sums_of }
 
 part least_squares_proof
 
-pub data Point { known: Fraction, ratio: Fraction }
+pub data Point { known: Fraction, ratio: Fraction, weight: Fraction } where weight.is_positive()
 
-pub spec data ExactPoint { x: Rational, y: Rational }
+pub spec data ExactPoint { x: Rational, y: Rational, weight: Rational } where weight.top > 0
 
 pub spec fn exact_points(points: [Point]) -> [ExactPoint] {
-  points.map(each => ExactPoint { x: rational.of(each.known), y: rational.of(each.ratio) })
+  points.map(each => ExactPoint {
+    x: rational.of(each.known),
+    y: rational.of(each.ratio),
+    weight: rational.of(each.weight),
+  })
 }
 
-// The sum of the squares of the points' distances above or below a line.
+// The sum of the squares of the points' distances above or below a line, each times its weight.
 pub spec fn squared_error(points: [ExactPoint], slope: Rational, intercept: Rational) -> Rational {
   last = points.last() else return rational.whole(0)
   miss = last.y.minus(slope.times(last.x).plus(intercept))
-  squared_error(points[..points.size - 1], slope, intercept).plus(miss.times(miss))
+  squared_error(points[..points.size - 1], slope, intercept)
+    .plus(last.weight.times(miss.times(miss)))
 }
 
 // Whether no other line has a smaller squared error.
@@ -45,46 +50,47 @@ pub fn solve(points: [Point]) -> (Fraction, Fraction)? {
   }
 
   spec exact = exact_points(points)
-  count = Fraction.of(points.size)
   sums = add_up(points)
 
   // This is 0 exactly when the points all have the same concentration.
-  spread = moment(count, sums.xx, sums.x, sums.x)
+  spread = moment(sums.weight, sums.xx, sums.x, sums.x)
   prove rational.of(spread) == spread_of(exact)
   proof spread_shows_two_levels(exact)
   if not spread.is_positive() { return none }
 
-  rise = moment(count, sums.xy, sums.x, sums.y)
+  rise = moment(sums.weight, sums.xy, sums.x, sums.y)
   prove rational.of(rise) == rise_of(exact)
   slope = rise.over(spread)
-  intercept = sums.y.minus(slope.times(sums.x)).over(count)
+  intercept = sums.y.minus(slope.times(sums.x)).over(sums.weight)
   proof formulas_give_best_fit(exact, slope, intercept)
   (slope, intercept)
 }
 
-fn moment(count: Fraction, sum_ab: Fraction, sum_a: Fraction, sum_b: Fraction) -> Fraction {
+fn moment(weight: Fraction, sum_ab: Fraction, sum_a: Fraction, sum_b: Fraction) -> Fraction {
   claim rational.of(result)
-    == moment_of(rational.of(count), rational.of(sum_ab), rational.of(sum_a), rational.of(sum_b))
+    == moment_of(rational.of(weight), rational.of(sum_ab), rational.of(sum_a), rational.of(sum_b))
 
-  count.times(sum_ab).minus(sum_a.times(sum_b))
+  weight.times(sum_ab).minus(sum_a.times(sum_b))
 }
 
-// x is the known concentration, and y is the ratio.
-type PointSums { x: Fraction, y: Fraction, xx: Fraction, xy: Fraction }
+// x is the known concentration, and y is the ratio. Each term is times its point's weight.
+type PointSums { weight: Fraction, x: Fraction, y: Fraction, xx: Fraction, xy: Fraction }
 
 fn add_up(points: [Point]) -> PointSums {
   claim result.exact() == totals_of(exact_points(points))
 
   zero = Fraction.of(0)
-  var sums = PointSums { x: zero, y: zero, xx: zero, xy: zero }
+  var sums = PointSums { weight: zero, x: zero, y: zero, xx: zero, xy: zero }
   for at, each in points {
     invariant sums.exact() == totals_of(exact_points(points)[..at])
 
+    (weighted_x, weighted_y) = (each.weight.times(each.known), each.weight.times(each.ratio))
     sums = PointSums {
-      x: sums.x.plus(each.known),
-      y: sums.y.plus(each.ratio),
-      xx: sums.xx.plus(each.known.times(each.known)),
-      xy: sums.xy.plus(each.known.times(each.ratio)),
+      weight: sums.weight.plus(each.weight),
+      x: sums.x.plus(weighted_x),
+      y: sums.y.plus(weighted_y),
+      xx: sums.xx.plus(weighted_x.times(each.known)),
+      xy: sums.xy.plus(weighted_x.times(each.ratio)),
     }
   }
 

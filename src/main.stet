@@ -1,12 +1,14 @@
-// quantify FILE --tolerance PERCENT [--csv]
+// quantify FILE --tolerance PERCENT [--weight WEIGHT] [--csv]
 import cli
 import io
 import system
 import ./analysis { analyze }
+import ./calibration { Method }
 import ./fraction { Fraction }
 import ./numbers
 import ./report
 import ./run_file { BadFile, Compound }
+import ./weight { Weight }
 
 const some_withheld: u8 = 1
 const bad_input: u8 = 2
@@ -17,13 +19,21 @@ const output_lost: u8 = 3
 // FILE is a CSV file, or - for standard input, with a row for each vial in run order. Its columns
 // are "vial", "type" (calibrant, control or sample) and "internal standard", and for each compound,
 // "NAME area" and "NAME known". Exits with 1 if any sample's result is withheld.
+//
+// --weight multiplies each calibrant's squared error in the fit, where x is its known
+// concentration. 1/x and 1/x^2 keep the high calibrants from swamping the low ones.
 data Options {
   file: cli.FileOrDash,
-  tolerance: Percent,  // how far a control may read from its known concentration
-  csv: Bool,           // print CSV in place of tables
+  tolerance: Percent,       // how far a control may read from its known concentration
+  weight: Weight = :equal,  // none, 1/x or 1/x^2
+  csv: Bool,                // print CSV in place of tables
 }
 
-Options is cli.Cli { file as "FILE", tolerance as "-t --tolerance PERCENT" }
+Options is cli.Cli {
+  file as "FILE", tolerance as "-t --tolerance PERCENT", weight as "--weight WEIGHT"
+}
+
+fn Options.method(self) -> Method { Method { weight: @weight } }
 
 type Percent { value: Fraction }
 
@@ -51,30 +61,33 @@ fn report_error(exit_code: u8, message: Str) -> u8 {
 // Returns whether any sample's result is withheld.
 fn print_report(compounds: [Compound], options: Options, print: fn([u8]) fails io.Error) -> Bool {
   // Each compound is analyzed in turn, and none is left out.
-  claim before analyze(injections, _) {
+  claim before analyze(injections, _, _) {
     compounds.get(analyze.calls.size) is some(next) and injections == next.injections
   }
 
   claim if succeeds { analyze.calls.size == compounds.size }
   claim if succeeds {
-    result == any analyze(injections, _) returned found { found.withholds_a_sample(injections) }
+    result == any analyze(injections, _, _) returned found { found.withholds_a_sample(injections) }
   }
 
-  // The tables have one stated tolerance, and every control is judged by it. CSV has none.
-  claim report.tolerance_line.calls.size <= if options.csv { 0 } else { 1 }
-  claim before analyze(_, judged_by) {
-    options.csv or any report.tolerance_line(stated) returned _ { stated == judged_by }
+  // The tables state one tolerance and method, and every compound is analyzed by them. CSV doesn't.
+  claim report.settings.calls.size <= if options.csv { 0 } else { 1 }
+  claim before analyze(_, judged_by, fitted_by) {
+    options.csv or any report.settings(stated, stated_method) returned _ {
+      stated == judged_by and stated_method == fitted_by
+    }
   }
 
+  method = options.method()
   var is_any_withheld = false
   print(
-    if options.csv { report.csv_header() } else { report.tolerance_line(options.tolerance.value) }
+    if options.csv { report.csv_header() } else { report.settings(options.tolerance.value, method) }
   )
   for compound in compounds {
     invariant is_any_withheld
-      == any analyze(injections, _) returned found { found.withholds_a_sample(injections) }
+      == any analyze(injections, _, _) returned found { found.withholds_a_sample(injections) }
 
-    analyzed = analyze(compound.injections, options.tolerance.value)
+    analyzed = analyze(compound.injections, options.tolerance.value, method)
     if analyzed.withholds_a_sample(compound.injections) { is_any_withheld = true }
     if options.csv {
       print(report.as_csv(compound, analyzed))
@@ -102,10 +115,12 @@ fn main() -> u8 {
     or (result == 0 and print_report returned false)
     or (result == 1 and print_report returned true)
 
-  // What's analyzed is what the file held, and the tolerance is the one that the analyst gave.
+  // What's analyzed is what the file held, and the settings are the ones that the analyst gave.
   claim before print_report(compounds, _, _) { run_file.parse returned compounds }
-  claim before analyze(_, tolerance) {
-    any cli.read<Options> returned options { tolerance == options.tolerance.value }
+  claim before analyze(_, tolerance, method) {
+    any cli.read<Options> returned options {
+      tolerance == options.tolerance.value and method.weight == options.weight
+    }
   }
 
   options = cli.read<Options>("quantify") catch e { return cli.report(e) }

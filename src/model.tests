@@ -27,6 +27,7 @@ fn rows_for(run: [Vial], compound: Int) -> List<Row> {
 fn Row.name(self) -> Text { "V{@line * 7}" }
 fn Row.ratio(self) -> Quotient { @area.value().div(@standard.value()) }
 fn Row.level(self) -> Amount { @known else panic("it has a known concentration") }
+fn Row.x(self) -> Quotient { @level().value() }
 
 fn Row.reason_to_leave_out(self) -> Text? {
   if @standard.units == 0 { return "no internal standard peak" }
@@ -38,7 +39,29 @@ fn Row.reason_to_leave_out(self) -> Text? {
 type Fit = line(Line) | no_line(Text)
 data Line { slope: Quotient, intercept: Quotient, low: Amount, high: Amount }
 
-fn fit(rows: [Row]) -> Fit {
+// The options for the fit. A calibrant's weight is 1 / x^power.
+pub data Fitting { power: Power = 0 }
+pub type Power = Int where 0 <= it <= 2
+
+const weight_names: List<Text> = ["none", "1/x", "1/x^2"]
+
+fn Fitting.options(self) -> Text {
+  if @power > 0 { " --weight {weight_names[@power]}" } else { "" }
+}
+
+fn Fitting.stated(self) -> Text {
+  if @power > 0 { "weight: {weight_names[@power]}\n" } else { "" }
+}
+
+fn Fitting.weighted_sum(self, rows: [Row], term: fn(Row) -> Quotient) -> Quotient {
+  sum(rows.map(row => {
+    var weighted = term(row)
+    for _ in 0..@power { weighted = weighted.div(row.x()) }
+    weighted
+  }))
+}
+
+fn fit(rows: [Row], fitting: Fitting) -> Fit {
   var used = rows.filter(row => row.kind == :calibrant and row.reason_to_leave_out() is none)
   used.sort_with((a, b) => a.level().value().is_under(b.level().value()))
   xs = used.map(row => row.level().value())
@@ -47,14 +70,15 @@ fn fit(rows: [Row]) -> Fit {
   }
 
   // The line goes through the points' mean, and its slope comes from their distances from it.
-  ys = used.map(row => row.ratio())
-  (mean_x, mean_y) = (sum(xs).div(whole(xs.size)), sum(ys).div(whole(ys.size)))
-  rise = sum(List.filled_by(xs.size, at => xs[at].sub(mean_x).mul(ys[at].sub(mean_y))))
+  total = fitting.weighted_sum(used, _ => whole(1))
+  mean_x = fitting.weighted_sum(used, row => row.x()).div(total)
+  mean_y = fitting.weighted_sum(used, row => row.ratio()).div(total)
+  rise = fitting.weighted_sum(used, row => row.x().sub(mean_x).mul(row.ratio().sub(mean_y)))
   if rise.sign() <= 0 {
     return :no_line("no calibration (the calibrants' line doesn't rise)")
   }
 
-  slope = rise.div(sum(xs.map(x => x.sub(mean_x).mul(x.sub(mean_x)))))
+  slope = rise.div(fitting.weighted_sum(used, row => row.x().sub(mean_x).squared()))
   intercept = mean_y.sub(slope.mul(mean_x))
   :line(Line { slope, intercept, low: used[0].level(), high: used[used.size - 1].level() })
 }
@@ -176,12 +200,12 @@ fn words_by_line(text: Str) -> List<Text> {
 }
 
 // Expects every cell of the CSV, every word of the tables, and the exit code. Returns the CSV.
-pub fn expect_as_modeled(run: [Vial], percent: Amount) -> Text {
+pub fn expect_as_modeled(run: [Vial], percent: Amount, fitting: Fitting = Fitting {}) -> Text {
   var cells = List<List<Text>>(), exit_code = 0
-  var tables: List<Text> = ["control tolerance: {percent.plain()}%\n"]
+  var tables: List<Text> = ["control tolerance: {percent.plain()}%\n{fitting.stated()}"]
   for compound in 0..run[0].peaks.size {
     rows = rows_for(run, compound)
-    fitted = fit(rows)
+    fitted = fit(rows, fitting)
     var table_text = "c{compound}: {fitted.title()}\n"
     table_text.add("line vial type known concentration status cause\n")
     for at, row in rows {
@@ -204,10 +228,10 @@ pub fn expect_as_modeled(run: [Vial], percent: Amount) -> Text {
     tables.push(table_text)
   }
 
-  as_csv = run_command("- --csv -t {percent.plain()}", input: file_for(run))
+  as_csv = run_command("- --csv -t {percent.plain()}{fitting.options()}", input: file_for(run))
   expect as_csv.stderr == "" and as_csv.exit_code == exit_code
   expect csv.rows(as_csv.stdout, ',')[1..] == cells
-  as_tables = run_command("- -t {percent.plain()}%", input: file_for(run))
+  as_tables = run_command("- -t {percent.plain()}%{fitting.options()}", input: file_for(run))
   expect as_tables.stderr == "" and as_tables.exit_code == exit_code
   expect words_by_line(as_tables.stdout) == words_by_line(tables.join("\n"))
   as_csv.stdout

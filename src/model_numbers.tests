@@ -23,6 +23,7 @@ pub fn Quotient.div(self, positive: Quotient) -> Quotient {
   @mul(Quotient { top: positive.bottom, bottom: positive.top })
 }
 
+pub fn Quotient.squared(self) -> Quotient { @mul(self) }
 pub fn Quotient.sign(self) -> Int { @top.sign() }
 pub fn Quotient.abs(self) -> Quotient { @mul(whole(@sign())) }
 pub fn Quotient.is_under(self, other: Quotient) -> Bool { @sub(other).sign() < 0 }

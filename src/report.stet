@@ -3,7 +3,7 @@ import csv
 import printf
 import unicode
 import ./analysis { Analysis }
-import ./calibration { Calibration, FitProblem }
+import ./calibration { Calibration, FitProblem, Method }
 import ./finding { Cause, Finding }
 import ./fraction { Fraction }
 import ./injection { Injection }
@@ -12,9 +12,11 @@ import ./run_file { Compound }
 
 const headings: List<Text> = ["line", "vial", "type", "known", "concentration", "status", "cause"]
 
-// Returns the line that goes above the tables.
-pub fn tolerance_line(tolerance_percent: Fraction) -> Text {
-  "control tolerance: {numbers.exact_text(tolerance_percent)}%\n"
+// Returns the lines that go above the tables.
+pub fn settings(tolerance_percent: Fraction, method: Method) -> Text {
+  var lines = "control tolerance: {numbers.exact_text(tolerance_percent)}%\n"
+  if method.weight != :equal { lines.add("weight: {method.weight.label}\n") }
+  lines
 }
 
 // Returns a line about the calibration, and then a table with a row for each vial.
