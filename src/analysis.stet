@@ -1,7 +1,6 @@
 // Quantifies one compound across a whole run.
-import ./calibration {
-  Calibration, Method, calibrate, is_calibrated_at, is_fit_of, is_usable, points_of,
-}
+import ./calibrants { Calibrated, Method, calibrate }
+import ./calibration { Calibration, is_calibrated_at, is_fit_of, is_usable, points_of }
 import ./controls { has_no_control, is_nearest_after, is_nearest_before, reads_within }
 import ./finding { Bracket, Cause, Finding }
 import ./fraction { Fraction, at_most }
@@ -64,7 +63,7 @@ pub fn analyze(
 
   // The line is the least-squares fit to the usable calibrants, or there's a true reason for none.
   claim is_fit_of(result.calibration, points_of(injections, method.weight))
-  claim result.calibration == calibrate(injections, method)
+  claim result.calibration == calibrate(injections, method).calibration
 
   // The range is that of the usable calibrants, which are the ones that are reported as used.
   claim if result.calibration is :fitted(line) { line.has_range_of(injections) }
@@ -142,7 +141,8 @@ pub fn analyze(
     every cause: Cause {
       reading = measure(injection, result.calibration)
       result.findings[at].causes.has(cause) == match injection.role {
-        :calibrant(_) => finding.is_calibrant_fault(cause, injection)
+        :calibrant(_) =>
+          finding.is_calibrant_fault(cause, injection, result.findings[at].status == :used)
         :control(known) => finding.is_control_fault(cause, reading, known, tolerance_percent)
         :sample => is_sample_fault(cause, reading, injections, result.findings, at)
       }
@@ -181,11 +181,11 @@ pub fn analyze(
     }
   }
 
-  calibration = calibrate(injections, method)
+  Calibrated { calibration, is_used } = calibrate(injections, method)
   readings = injections.map(injection => measure(injection, calibration))
   (before, after) = (controls.nearest_before(injections), controls.nearest_after(injections))
   findings = List.filled_by(injections.size, at => match injections[at].role {
-    :calibrant(known) => finding.of_calibrant(injections[at], known)
+    :calibrant(known) => finding.of_calibrant(injections[at], known, is_used[at])
     :control(known) => finding.of_control(readings[at], known, tolerance_percent)
     :sample => finding.of_sample(
       readings[at],

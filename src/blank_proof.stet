@@ -38,10 +38,10 @@ pub proof fn blank_changes_no_result(
   claim with_blank[moved(other, at)].concentration == without[other].concentration
 
   blank_adds_no_point(run, longer, at, run.size, method)
-  prove calibrate(longer, method) == calibrate(run, method)
+  prove calibrate(longer, method).calibration == calibrate(run, method).calibration
   prove every each in 0..run.size {
-    measure(run[each], calibrate(run, method))
-      == measure(longer[moved(each, at)], calibrate(run, method))
+    measure(run[each], calibrate(run, method).calibration)
+      == measure(longer[moved(each, at)], calibrate(run, method).calibration)
   }
 
   prove every each in 0..run.size {

@@ -5,9 +5,6 @@ import ./least_squares { ExactPoint, Point, exact_points, has_two_levels, is_bes
 import ./rational { Rational }
 import ./weight { Weight }
 
-// How the analyst wants the line to be fitted.
-pub data Method { weight: Weight = :equal }
-
 // ratio = slope * concentration + intercept. The calibrated range is `low` to `high`, with both
 // ends included.
 pub type Line {
@@ -18,7 +15,8 @@ pub type Line {
 }
   claim @slope.top() > 0
 
-pub type FitProblem = too_few_levels | not_rising
+// The last two only arise with a calibrant tolerance.
+pub type FitProblem = too_few_levels | not_rising | too_many_rejected | too_few_levels_remain
 pub type Calibration = fitted(Line) | unfit(FitProblem)
 
 // Whether an injection is a calibrant that belongs in the line and the range.
@@ -83,6 +81,7 @@ pub spec fn Line.has_range_of(self, injections: [Injection]) -> Bool {
 pub spec fn is_fit_of(calibration: Calibration, points: [ExactPoint]) -> Bool {
   match calibration {
     :fitted(line) => has_two_levels(points) and is_best_fit(points, line.slope, line.intercept)
+    :unfit(:too_many_rejected | :too_few_levels_remain) => false
     :unfit(:too_few_levels) => not has_two_levels(points)
     :unfit(:not_rising) => has_two_levels(points) and any slope: Fraction {
       any intercept: Fraction { slope.top() <= 0 and is_best_fit(points, slope, intercept) }
@@ -90,31 +89,7 @@ pub spec fn is_fit_of(calibration: Calibration, points: [ExactPoint]) -> Bool {
   }
 }
 
-pub fn calibrate(injections: [Injection], method: Method = Method {}) -> Calibration {
-  claim if result is :fitted(line) { line.has_range_of(injections) }
-  claim is_fit_of(result, points_of(injections, method.weight))
-
-  // Nothing but the usable calibrants has any effect.
-  claim result == fit(injections.filter_map(each => point(each, method.weight)))
-
-  var points = List<Point>()
-  for at, injection in injections {
-    invariant points == injections[..at].filter_map(each => point(each, method.weight))
-    invariant exact_points(points) == points_of(injections[..at], method.weight)
-    invariant every each in points { is_calibrated_at(injections, each.known) }
-    invariant every done in injections[..at] {
-      if is_usable(done) {
-        any each in points { done.role == :calibrant(each.known) }
-      }
-    }
-
-    if point(injection, method.weight) is some(used) { points.push(used) }
-  }
-
-  fit(points)
-}
-
-fn fit(points: [Point]) -> Calibration {
+pub fn fit(points: [Point]) -> Calibration {
   claim if result is :fitted(line) { is_range_of(points, line.low, line.high) }
   claim is_fit_of(result, exact_points(points))
 
@@ -131,7 +106,7 @@ spec fn is_range_of(points: [Point], low: Fraction, high: Fraction) -> Bool {
 }
 
 // Returns the lowest and the highest concentration.
-fn range_of(points: [Point]) -> (Fraction, Fraction)? {
+pub fn range_of(points: [Point]) -> (Fraction, Fraction)? {
   claim (result is none) == points.is_empty()
   claim if result is some((low, high)) { is_range_of(points, low, high) }
 

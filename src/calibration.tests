@@ -1,8 +1,9 @@
+import ./calibrants { Method, calibrate }
 import ./helpers { calibrant, control, injection, number, sample }
 import ./numbers
 
 fn describe(injections: [Injection]) -> Text {
-  match calibrate(injections) {
+  match calibrate(injections).calibration {
     :fitted(line) =>
       [line.slope, line.intercept, line.low, line.high].map(each => numbers.text(each)).join(" ")
     :unfit(problem) => problem.name
@@ -32,7 +33,7 @@ test "a blank has no part in the line or the range, and isn't one of its two con
 }
 
 test "the smallest concentration above 0 isn't a blank" {
-  expect calibrate([calibrant("1e-999", "1"), calibrant("10", "20")]) is :fitted(line)
+  expect calibrate([calibrant("1e-999", "1"), calibrant("10", "20")]).calibration is :fitted(line)
     and line.low.equals(number("1e-999"))
 }
 
@@ -51,7 +52,7 @@ test "the weighted residuals sum to 0, alone and times concentration" (rows: Lis
   (weight, power) = each((Weight.equal, 0), (Weight.inverse, 1), (Weight.inverse_square, 2))
   injections =
     rows.map(((known, area, standard)) => calibrant("{known}e-1", "{area}", "{standard}"))
-  :fitted(line) = calibrate(injections, Method { weight }) else return
+  :fitted(line) = calibrate(injections, Method { weight }).calibration else return
   var plain = Fraction.of(0), weighted = Fraction.of(0)
   for (known, area, standard) in rows {
     if standard == 0 or area == 0 or known == 0 { continue }

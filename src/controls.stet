@@ -25,7 +25,7 @@ pub fn passes(reading: Reading, known: Fraction, tolerance_percent: Fraction) ->
   }
 }
 
-fn is_close(value: Fraction, known: Fraction, percent: Fraction) -> Bool {
+pub fn is_close(value: Fraction, known: Fraction, percent: Fraction) -> Bool {
   claim result == is_within(value, known, percent)
 
   error = value.minus(known).abs().times(Fraction.of(100))

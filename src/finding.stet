@@ -5,7 +5,7 @@ import ./fraction { Fraction }
 import ./injection { Injection }
 import ./reading { Reading, Unreadable }
 
-// The first four are for samples, the next two for controls, and the last two for calibrants.
+// The first four are for samples, the next two for controls, and the last three for calibrants.
 pub table Status | label: Str | is_rejection: Bool {
   valid          | "valid"    | false
   too_low        | "too low"  | true
@@ -15,6 +15,7 @@ pub table Status | label: Str | is_rejection: Bool {
   failed         | "fail"     | true
   used           | "used"     | false
   left_out       | "left out" | true
+  rejected       | "rejected" | true
 }
 
 pub type Side = before | after
@@ -26,6 +27,7 @@ pub type Cause =
   | no_known
   | known_is_zero
   | outside_tolerance
+  | outside_calibrant_tolerance
   | no_control(Side)
   | control_failed(Side, position: Size)
 
@@ -40,12 +42,25 @@ pub type Finding {
 // The nearest control on one side of a sample.
 pub type Bracket = passed | failed(position: Size) | missing
 
-pub fn of_calibrant(injection: Injection, known: Fraction?) -> Finding {
+pub fn of_calibrant(injection: Injection, known: Fraction?, is_used: Bool) -> Finding {
   proved require injection.role == :calibrant(known)
+  proved require if is_used { calibration.is_usable(injection) }
   claim result.concentration is none
-  claim result.status == if calibration.is_usable(injection) { :used } else { :left_out }
+  claim result.status
+    == if is_used {
+      :used
+    } else if calibration.is_usable(injection) {
+      :rejected
+    } else {
+      :left_out
+    }
+
   claim every cause: Cause {
-    result.causes.has(cause) == is_calibrant_fault(cause, injection)
+    result.causes.has(cause) == is_calibrant_fault(cause, injection, is_used)
+  }
+
+  if is_used {
+    return Finding { status: :used, concentration: none, causes: [] }
   }
 
   cause: Cause = if not injection.has_standard() {
@@ -57,7 +72,11 @@ pub fn of_calibrant(injection: Injection, known: Fraction?) -> Finding {
   } else if not injection.has_peak() {
     :unreadable(:no_peak)
   } else {
-    return Finding { status: :used, concentration: none, causes: [] }
+    return Finding {
+      status: :rejected,
+      concentration: none,
+      causes: [:outside_calibrant_tolerance],
+    }
   }
 
   Finding { status: :left_out, concentration: none, causes: [cause] }
@@ -127,7 +146,7 @@ pub spec fn is_sample_status(status: Status, reading: Reading, is_bracketed: Boo
     :too_low => is_bracketed and reading is :too_low(_) | :unreadable(:no_peak)
     :too_high => is_bracketed and reading is :too_high(_)
     :invalid => not is_bracketed or reading is :unreadable(:no_standard) | :unreadable(:no_line(_))
-    :passed | :failed | :used | :left_out => false
+    :passed | :failed | :used | :left_out | :rejected => false
   }
 }
 
@@ -146,11 +165,12 @@ pub spec fn is_reading_fault(cause: Cause, reading: Reading) -> Bool {
 }
 
 // A calibrant has one cause at most, which is the first of these that applies.
-pub spec fn is_calibrant_fault(cause: Cause, injection: Injection) -> Bool {
+pub spec fn is_calibrant_fault(cause: Cause, injection: Injection, is_used: Bool) -> Bool {
   if injection.standard_area.top() <= 0 { return cause == :unreadable(:no_standard) }
   :calibrant(some(known)) = injection.role else return cause == :no_known
   if known.top() <= 0 { return cause == :known_is_zero }
-  cause == :unreadable(:no_peak) and injection.area.top() <= 0
+  if injection.area.top() <= 0 { return cause == :unreadable(:no_peak) }
+  cause == :outside_calibrant_tolerance and not is_used
 }
 
 pub spec fn is_control_fault(

@@ -7,19 +7,22 @@ fn Finding.summary(self) -> (Status, Bool, List<Cause>) {
 
 test "a calibrant that's left out says why" {
   one = number("1")
-  expect of_calibrant(calibrant("1", "2"), one).summary() == (:used, false, [])
-  expect of_calibrant(calibrant("1", "2", "0"), one).summary()
+  expect of_calibrant(calibrant("1", "2"), one, true).summary() == (:used, false, [])
+  expect of_calibrant(calibrant("1", "2"), one, false).summary()
+    == (:rejected, false, [:outside_calibrant_tolerance])
+  expect of_calibrant(calibrant("1", "2", "0"), one, false).summary()
     == (:left_out, false, [:unreadable(:no_standard)])
-  expect of_calibrant(calibrant("1", "0"), one).summary()
+  expect of_calibrant(calibrant("1", "0"), one, false).summary()
     == (:left_out, false, [:unreadable(:no_peak)])
-  expect of_calibrant(injection(:calibrant(none), "2"), none).summary()
+  expect of_calibrant(injection(:calibrant(none), "2"), none, false).summary()
     == (:left_out, false, [:no_known])
 }
 
 test "a blank is left out with or without a peak, and lists only its first cause" {
   (zero, area) = (number("0"), each("0", "2"))
-  expect of_calibrant(calibrant("0", area), zero).summary() == (:left_out, false, [:known_is_zero])
-  expect of_calibrant(calibrant("0", area, "0"), zero).summary()
+  expect of_calibrant(calibrant("0", area), zero, false).summary()
+    == (:left_out, false, [:known_is_zero])
+  expect of_calibrant(calibrant("0", area, "0"), zero, false).summary()
     == (:left_out, false, [:unreadable(:no_standard)])
 }
 

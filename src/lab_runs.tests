@@ -72,9 +72,48 @@ test "a lab's run agrees with the model" (seed: u64) with scenarios {
   scenarios.run(main.main, autostart: false, () => { _ = check_drawn_run(seed) })
 }
 
-test "a lab's run agrees with the model under any weight" (seed: u64, fitting: Fitting)
+test "a lab's run agrees with the model under any options" (seed: u64, fitting: Fitting)
     with scenarios {
   scenarios.run(main.main, autostart: false, () => { _ = check_drawn_run(seed, fitting) })
+}
+
+// A run of one compound with up to eleven calibrants, where some vials' areas are several times
+// off.
+fn draw_spoiled_run(edit rng: Rng) -> List<Vial> {
+  assays = [draw_assay(edit rng)]
+  bracket: List<Kind> = [:control, :sample, :sample, :control]
+  var run = bracket.map(kind => draw_vial(edit rng, kind, assays))
+  for _ in 0..rng.between(4, 11) {
+    var vial = draw_vial(edit rng, :calibrant, assays)
+    if rng.chance(0.1) { vial.peaks[0].area.units *= rng.between(2, 9) }
+    if rng.chance(0.1) { vial.standard.units *= rng.between(2, 9) }
+    run.insert(rng.between(0, run.size), vial)
+  }
+
+  run
+}
+
+fn check_spoiled_run(seed: u64) -> Text {
+  var rng = random.new(seed)
+  fitting = Fitting { power: rng.between(0, 2), percent: u8(rng.between(5, 40)) }
+  expect_as_modeled(draw_spoiled_run(edit rng), Amount { units: 20 }, fitting)
+}
+
+test "a run with bad calibrants agrees with the model" (seed: u64) with scenarios {
+  scenarios.run(main.main, autostart: false, () => { _ = check_spoiled_run(seed) })
+}
+
+test "the runs with bad calibrants reach every way for rejection to end" with scenarios {
+  scenarios.run(main.main, autostart: false, () => {
+    reports = List.filled_by(60, seed => check_spoiled_run(u64(seed)))
+    for count in 0..=2 {
+      expect reports.any(each => each.count(",rejected,") == count and each.contains(",valid,"))
+    }
+
+    for cause in ["more than a quarter", "fewer than three", "doesn't rise"] {
+      expect reports.any(each => each.contains(cause))
+    }
+  })
 }
 
 // Each row's number and status, for every compound in turn.

@@ -66,6 +66,17 @@ pub fn solve(points: [Point]) -> (Fraction, Fraction)? {
   (slope, intercept)
 }
 
+// Returns the best line's error, or none unless the points have two concentrations.
+pub fn least_error(points: [Point]) -> Fraction? {
+  sums = add_up(points)
+  spread = moment(sums.weight, sums.xx, sums.x, sums.x)
+  if not spread.is_positive() { return none }
+
+  rise = moment(sums.weight, sums.xy, sums.x, sums.y)
+  ratio_spread = moment(sums.weight, sums.yy, sums.y, sums.y)
+  spread.times(ratio_spread).minus(rise.times(rise)).over(sums.weight.times(spread))
+}
+
 fn moment(weight: Fraction, sum_ab: Fraction, sum_a: Fraction, sum_b: Fraction) -> Fraction {
   claim rational.of(result)
     == moment_of(rational.of(weight), rational.of(sum_ab), rational.of(sum_a), rational.of(sum_b))
@@ -74,13 +85,20 @@ fn moment(weight: Fraction, sum_ab: Fraction, sum_a: Fraction, sum_b: Fraction) 
 }
 
 // x is the known concentration, and y is the ratio. Each term is times its point's weight.
-type PointSums { weight: Fraction, x: Fraction, y: Fraction, xx: Fraction, xy: Fraction }
+type PointSums {
+  weight: Fraction,
+  x: Fraction,
+  y: Fraction,
+  xx: Fraction,
+  xy: Fraction,
+  yy: Fraction,
+}
 
 fn add_up(points: [Point]) -> PointSums {
   claim result.exact() == totals_of(exact_points(points))
 
   zero = Fraction.of(0)
-  var sums = PointSums { weight: zero, x: zero, y: zero, xx: zero, xy: zero }
+  var sums = PointSums { weight: zero, x: zero, y: zero, xx: zero, xy: zero, yy: zero }
   for at, each in points {
     invariant sums.exact() == totals_of(exact_points(points)[..at])
 
@@ -91,6 +109,7 @@ fn add_up(points: [Point]) -> PointSums {
       y: sums.y.plus(weighted_y),
       xx: sums.xx.plus(weighted_x.times(each.known)),
       xy: sums.xy.plus(weighted_x.times(each.ratio)),
+      yy: sums.yy.plus(weighted_y.times(each.ratio)),
     }
   }
 

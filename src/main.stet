@@ -1,9 +1,9 @@
-// quantify FILE --tolerance PERCENT [--weight WEIGHT] [--csv]
+// quantify FILE --tolerance PERCENT [--calibrant-tolerance PERCENT] [--weight WEIGHT] [--csv]
 import cli
 import io
 import system
 import ./analysis { analyze }
-import ./calibration { Method }
+import ./calibrants { Method }
 import ./fraction { Fraction }
 import ./numbers
 import ./report
@@ -22,18 +22,28 @@ const output_lost: u8 = 3
 //
 // --weight multiplies each calibrant's squared error in the fit, where x is its known
 // concentration. 1/x and 1/x^2 keep the high calibrants from swamping the low ones.
+//
+// --calibrant-tolerance rejects calibrants that read outside it, one at a time, and fits the rest
+// again. There's no calibration if more than a quarter are rejected, or fewer than three
+// concentrations remain.
 data Options {
   file: cli.FileOrDash,
-  tolerance: Percent,       // how far a control may read from its known concentration
-  weight: Weight = :equal,  // none, 1/x or 1/x^2
-  csv: Bool,                // print CSV in place of tables
+  tolerance: Percent,             // how far a control may read from its known concentration
+  calibrant_tolerance: Percent?,  // how far a calibrant may read from its known concentration
+  weight: Weight = :equal,        // none, 1/x or 1/x^2
+  csv: Bool,                      // print CSV in place of tables
 }
 
 Options is cli.Cli {
-  file as "FILE", tolerance as "-t --tolerance PERCENT", weight as "--weight WEIGHT"
+  file as "FILE",
+  tolerance as "-t --tolerance PERCENT",
+  calibrant_tolerance as "--calibrant-tolerance PERCENT",
+  weight as "--weight WEIGHT"
 }
 
-fn Options.method(self) -> Method { Method { weight: @weight } }
+fn Options.method(self) -> Method {
+  Method { weight: @weight, calibrant_tolerance: @calibrant_tolerance?.value }
+}
 
 type Percent { value: Fraction }
 

@@ -400,3 +400,25 @@ test "a weight has to be spelled exactly" with scenarios {
     expect result.exit_code == 2 and result.stdout == "" and result.stderr.contains("--weight")
   })
 }
+
+test "of two calibrant tolerances, the last is stated and judges the calibrants" with scenarios {
+  input = "{run}C3,calibrant,100,20,2,40,2\nC4,calibrant,100,60,5,100,5\n"
+  with_tool(() => {
+    strict =
+      run_command("- -t 50 --calibrant-tolerance 90 --calibrant-tolerance 75e-1%", input: input)
+    expect strict.stdout.starts_with("control tolerance: 50%\ncalibrant tolerance: 7.5%\n\na: ")
+    expect strict.stdout.count("rejected") == 1
+    lenient = run_command("- -t 50 --calibrant-tolerance 5 --calibrant-tolerance 90", input: input)
+    expect lenient.stdout.starts_with("control tolerance: 50%\ncalibrant tolerance: 90%\n\na: ")
+    expect lenient.stdout.count("rejected") == 0
+  })
+}
+
+test "a calibrant tolerance has to be a percentage" with scenarios {
+  bad = each("x", "-5", "5%%", "1,5", "")
+  with_tool(() => {
+    result = run_command("run.csv -t 15 --calibrant-tolerance={bad}")
+    expect result.exit_code == 2 and result.stdout == ""
+    expect result.stderr.contains("--calibrant-tolerance")
+  })
+}

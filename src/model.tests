@@ -36,21 +36,25 @@ fn Row.reason_to_leave_out(self) -> Text? {
   if @area.units == 0 { "no peak" } else { none }
 }
 
+fn Row.is_usable(self) -> Bool { @kind == :calibrant and @reason_to_leave_out() is none }
+
 type Fit = line(Line) | no_line(Text)
 data Line { slope: Quotient, intercept: Quotient, low: Amount, high: Amount }
 
-// The options for the fit. A calibrant's weight is 1 / x^power.
-pub data Fitting { power: Power = 0 }
+// The options for the fit. A calibrant's weight is 1 / x^power, and `percent` is its tolerance.
+pub data Fitting { power: Power = 0, percent: u8? = none }
 pub type Power = Int where 0 <= it <= 2
 
 const weight_names: List<Text> = ["none", "1/x", "1/x^2"]
 
 fn Fitting.options(self) -> Text {
-  if @power > 0 { " --weight {weight_names[@power]}" } else { "" }
+  tolerance = @percent.map(percent => " --calibrant-tolerance {percent}") else ""
+  if @power > 0 { "{tolerance} --weight {weight_names[@power]}" } else { tolerance }
 }
 
 fn Fitting.stated(self) -> Text {
-  if @power > 0 { "weight: {weight_names[@power]}\n" } else { "" }
+  tolerance = @percent.map(percent => "calibrant tolerance: {percent}%\n") else ""
+  if @power > 0 { "{tolerance}weight: {weight_names[@power]}\n" } else { tolerance }
 }
 
 fn Fitting.weighted_sum(self, rows: [Row], term: fn(Row) -> Quotient) -> Quotient {
@@ -61,26 +65,76 @@ fn Fitting.weighted_sum(self, rows: [Row], term: fn(Row) -> Quotient) -> Quotien
   }))
 }
 
-fn fit(rows: [Row], fitting: Fitting) -> Fit {
-  var used = rows.filter(row => row.kind == :calibrant and row.reason_to_leave_out() is none)
-  used.sort_with((a, b) => a.level().value().is_under(b.level().value()))
-  xs = used.map(row => row.level().value())
-  if xs.is_empty() or not xs[0].is_under(xs[xs.size - 1]) {
-    return :no_line("no calibration (fewer than two usable calibrant levels)")
-  }
-
-  // The line goes through the points' mean, and its slope comes from their distances from it.
+// The line goes through the points' mean, and its slope comes from their distances from it.
+fn best_line(used: [Row], fitting: Fitting) -> Line {
   total = fitting.weighted_sum(used, _ => whole(1))
   mean_x = fitting.weighted_sum(used, row => row.x()).div(total)
   mean_y = fitting.weighted_sum(used, row => row.ratio()).div(total)
   rise = fitting.weighted_sum(used, row => row.x().sub(mean_x).mul(row.ratio().sub(mean_y)))
-  if rise.sign() <= 0 {
-    return :no_line("no calibration (the calibrants' line doesn't rise)")
-  }
-
   slope = rise.div(fitting.weighted_sum(used, row => row.x().sub(mean_x).squared()))
-  intercept = mean_y.sub(slope.mul(mean_x))
-  :line(Line { slope, intercept, low: used[0].level(), high: used[used.size - 1].level() })
+  levels = levels_of(used)
+  Line {
+    slope: slope.reduced(),
+    intercept: mean_y.sub(slope.mul(mean_x)).reduced(),
+    low: levels[0],
+    high: levels[levels.size - 1],
+  }
+}
+
+// The different concentrations, from the lowest up.
+fn levels_of(rows: [Row]) -> List<Amount> {
+  var levels = rows.map(row => row.level())
+  levels.sort_with((a, b) => a.value().is_under(b.value()))
+  levels.dedup_by(level => level.plain())
+  levels
+}
+
+fn Line.read(self, row: Row) -> Quotient { row.ratio().sub(@intercept).div(@slope) }
+
+fn Line.deviation(self, row: Row) -> Quotient {
+  @read(row).div(row.x()).sub(whole(1)).mul(whole(100))
+}
+
+fn refitted_error(used: [Row], fitting: Fitting) -> Quotient {
+  line = best_line(used, fitting)
+  fitting.weighted_sum(
+    used,
+    row => line.slope.mul(row.x()).add(line.intercept).sub(row.ratio()).squared(),
+  )
+}
+
+// Removes the calibrants that it rejects from `used`.
+fn fit(edit used: List<Row>, fitting: Fitting) -> Fit {
+  usable_count = used.size
+  loop {
+    if usable_count - used.size > usable_count / 4 {
+      return :no_line("no calibration (more than a quarter of the calibrants rejected)")
+    }
+
+    if fitting.percent is not none and levels_of(used).size < 3 {
+      return :no_line("no calibration (fewer than three calibrant levels remain)")
+    }
+
+    if levels_of(used).size < 2 {
+      return :no_line("no calibration (fewer than two usable calibrant levels)")
+    }
+
+    line = best_line(used, fitting)
+    if line.slope.sign() <= 0 {
+      return :no_line("no calibration (the calibrants' line doesn't rise)")
+    }
+
+    percent = fitting.percent else return :line(line)
+    outside = used.filter(row => whole(percent).is_under(line.deviation(row).abs()))
+    if outside.is_empty() { return :line(line) }
+
+    // The sort is stable, so a tie goes to the earliest.
+    var trials = outside.map(
+      out => (out.line, refitted_error(used.filter(row => row.line != out.line), fitting))
+    )
+    trials.sort_with((a, b) => a.1.is_under(b.1))
+    used.retain(row => row.line != trials[0].0)
+  }
 }
 
 fn Fit.title(self) -> Text {
@@ -105,7 +159,7 @@ fn estimate(row: Row, fitted: Fit) -> Estimate {
 
   :line(line) = fitted else return Estimate { status: "invalid", causes: [fitted.title()] }
   if row.area.units == 0 { return Estimate { status: "too low", causes: ["no peak"] } }
-  value = row.ratio().sub(line.intercept).div(line.slope)
+  value = line.read(row)
   if line.outside(value) is some(status) {
     return Estimate { value, status, causes: ["{status} for the calibrated range"] }
   }
@@ -135,10 +189,12 @@ fn control_outcome(control: Row, fitted: Fit, percent: Amount) -> Outcome {
   Outcome { number, status: "pass", causes }
 }
 
-fn outcome(rows: [Row], at: Int, fitted: Fit, percent: Amount) -> Outcome {
+fn outcome(rows: [Row], at: Int, used: [Row], fitted: Fit, percent: Amount) -> Outcome {
   if rows[at].kind == :control { return control_outcome(rows[at], fitted, percent) }
   if rows[at].kind == :calibrant {
-    reason = rows[at].reason_to_leave_out() else return Outcome { status: "used", causes: [] }
+    if used.has(rows[at]) { return Outcome { status: "used", causes: [] } }
+    reason = rows[at].reason_to_leave_out()
+      else return Outcome { status: "rejected", causes: ["outside the calibrant tolerance"] }
     return Outcome { status: "left out", causes: [reason] }
   }
 
@@ -205,11 +261,12 @@ pub fn expect_as_modeled(run: [Vial], percent: Amount, fitting: Fitting = Fittin
   var tables: List<Text> = ["control tolerance: {percent.plain()}%\n{fitting.stated()}"]
   for compound in 0..run[0].peaks.size {
     rows = rows_for(run, compound)
-    fitted = fit(rows, fitting)
+    var used = rows.filter(row => row.is_usable())
+    fitted = fit(edit used, fitting)
     var table_text = "c{compound}: {fitted.title()}\n"
     table_text.add("line vial type known concentration status cause\n")
     for at, row in rows {
-      Outcome { number, status, causes } = outcome(rows, at, fitted, percent)
+      Outcome { number, status, causes } = outcome(rows, at, used, fitted, percent)
       known = row.known.map(level => level.plain()) else ""
       expected: List<Text> = [
         "{row.line}",
@@ -249,9 +306,9 @@ fn SmallVial.vial(self) -> Vial {
   Vial { kind: @kind, standard: Amount { units: @standard }, peaks: [peak] }
 }
 
-fn expect_small_run(run: [SmallVial], percent: Int) {
+fn expect_small_run(run: [SmallVial], percent: Int, fitting: Fitting = Fitting {}) {
   scenarios.run(main.main, autostart: false, () => {
-    _ = expect_as_modeled(run.map(each => each.vial()), Amount { units: percent })
+    _ = expect_as_modeled(run.map(each => each.vial()), Amount { units: percent }, fitting)
   })
 }
 
@@ -271,4 +328,22 @@ test "a sound run with random vials in it agrees with the model" (
   samples = List.filled_by(10, area => SmallVial { kind: :sample, known: 1, area, standard: 2 })
   run = calibrants + control + gaps.0 + control + samples + gaps.1 + samples + control
   expect_small_run(run, percent)
+}
+
+type FewVials = List<SmallVial> where it.size <= 6
+
+// Small numbers give ties between calibrants, and deviations that are exactly at the tolerance.
+test "sound calibrants among random vials are screened as in the model" (
+  ends: (FewVials, FewVials),
+  power: Power,
+  percent: u8,
+) with scenarios {
+  calibrants = [1, 2, 3, 4].map(level => SmallVial {
+    kind: :calibrant,
+    known: level,
+    area: 2 * level,
+    standard: 2,
+  })
+
+  expect_small_run(ends.0 + calibrants + ends.1, 25, Fitting { power, percent })
 }

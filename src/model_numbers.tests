@@ -31,7 +31,15 @@ pub fn Quotient.is_under(self, other: Quotient) -> Bool { @sub(other).sign() < 0
 pub fn sum(terms: [Quotient]) -> Quotient {
   var total = whole(0)
   for term in terms { total = total.add(term) }
-  total
+  total.reduced()
+}
+
+// Long numbers would make the model slow.
+pub fn Quotient.reduced(self) -> Quotient {
+  common = @top.magnitude.gcd(@bottom.magnitude).to_integer()
+  [top, bottom] = [@top, @bottom].filter_map(each => each.div_rounded(common, :half_even))
+    else panic("bottom is above 0")
+  Quotient { top, bottom }
 }
 
 // Rounds a value that's 0 or more to some significant digits, with a tie going to the even digit.

@@ -1,9 +1,9 @@
-import ./calibration { calibrate }
+import ./calibrants { calibrate }
 import ./helpers { calibrant, number, sample }
 
 // The line is ratio = concentration / 3, from 0.1 to 0.7. No float holds any of these numbers.
 fn thirds() -> Calibration {
-  calibrate([calibrant("0.1", "1", "30"), calibrant("0.7", "7", "30")])
+  calibrate([calibrant("0.1", "1", "30"), calibrant("0.7", "7", "30")]).calibration
 }
 
 test "a concentration comes from the ratio, and not from the area" {
@@ -19,11 +19,11 @@ test "both ends of the range are inside it" {
 
 test "nothing is read without an internal standard or a line" {
   expect measure(sample(each("0", "3"), "0"), thirds()) == :unreadable(:no_standard)
-  expect measure(sample("3"), calibrate([])) == :unreadable(:no_line(:too_few_levels))
+  expect measure(sample("3"), calibrate([]).calibration) == :unreadable(:no_line(:too_few_levels))
 }
 
 test "no peak gives no concentration, even where the line crosses 0 inside the range" {
-  curved = calibrate([calibrant("1", "1"), calibrant("2", "1"), calibrant("3", "100")])
+  curved = calibrate([calibrant("1", "1"), calibrant("2", "1"), calibrant("3", "100")]).calibration
   expect measure(sample("0.001"), curved) is :in_range(_)
   expect measure(sample("0"), curved) == :unreadable(:no_peak)
 }

@@ -3,7 +3,8 @@ import csv
 import printf
 import unicode
 import ./analysis { Analysis }
-import ./calibration { Calibration, FitProblem, Method }
+import ./calibrants { Method }
+import ./calibration { Calibration, FitProblem }
 import ./finding { Cause, Finding }
 import ./fraction { Fraction }
 import ./injection { Injection }
@@ -15,6 +16,10 @@ const headings: List<Text> = ["line", "vial", "type", "known", "concentration", 
 // Returns the lines that go above the tables.
 pub fn settings(tolerance_percent: Fraction, method: Method) -> Text {
   var lines = "control tolerance: {numbers.exact_text(tolerance_percent)}%\n"
+  if method.calibrant_tolerance is some(percent) {
+    lines.add("calibrant tolerance: {numbers.exact_text(percent)}%\n")
+  }
+
   if method.weight != :equal { lines.add("weight: {method.weight.label}\n") }
   lines
 }
@@ -84,8 +89,10 @@ fn calibration_text(calibration: Calibration) -> Text {
 }
 
 table no_line_text(problem: FitProblem) -> Str {
-  :too_few_levels => "no calibration (fewer than two usable calibrant levels)"
-  :not_rising     => "no calibration (the calibrants' line doesn't rise)"
+  :too_few_levels        => "no calibration (fewer than two usable calibrant levels)"
+  :not_rising            => "no calibration (the calibrants' line doesn't rise)"
+  :too_many_rejected     => "no calibration (more than a quarter of the calibrants rejected)"
+  :too_few_levels_remain => "no calibration (fewer than three calibrant levels remain)"
 }
 
 fn cause_text(cause: Cause, injections: [Injection]) -> Text {
@@ -98,6 +105,7 @@ fn cause_text(cause: Cause, injections: [Injection]) -> Text {
     :no_known => "no known concentration"
     :known_is_zero => "known concentration is 0"
     :outside_tolerance => "outside the tolerance"
+    :outside_calibrant_tolerance => "outside the calibrant tolerance"
     :no_control(side) => "no control {side.name} it"
     :control_failed(side, at) =>
       "control {side.name} it failed ({injections[at].vial}, line {injections[at].line_number})"
