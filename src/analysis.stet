@@ -10,7 +10,7 @@ import ./reading { Reading, is_on_line, measure }
 part blank_proof
 
 // There's one finding for each injection, in the same order.
-pub data Analysis { calibration: Calibration, findings: List<Finding> }
+pub data Analysis { method: Method, calibration: Calibration, findings: List<Finding> }
 
 // Whether the nearest controls before and after a position both passed.
 pub spec fn is_bracketed(injections: [Injection], findings: [Finding], at: Int) -> Bool {
@@ -194,7 +194,7 @@ pub fn analyze(
     )
   })
 
-  Analysis { calibration, findings }
+  Analysis { method, calibration, findings }
 }
 
 pub fn Analysis.withholds_a_sample(self, injections: [Injection]) -> Bool {

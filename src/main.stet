@@ -91,7 +91,11 @@ fn print_report(compounds: [Compound], options: Options, print: fn([u8]) fails i
   method = options.method()
   var is_any_withheld = false
   print(
-    if options.csv { report.csv_header() } else { report.settings(options.tolerance.value, method) }
+    if options.csv {
+      report.csv_header(method)
+    } else {
+      report.settings(options.tolerance.value, method)
+    }
   )
   for compound in compounds {
     invariant is_any_withheld

@@ -149,6 +149,10 @@ fn Fit.title(self) -> Text {
   }
 }
 
+fn Fit.deviation_cell(self, row: Row) -> Text {
+  if self is :line(line) and row.is_usable() { line.deviation(row).in_tenths() } else { "" }
+}
+
 // What a vial reads. `status` is what a sample that reads this gets between passing controls.
 data Estimate { value: Quotient? = none, number: Text = "", status: Text, causes: List<Text> }
 
@@ -264,11 +268,12 @@ pub fn expect_as_modeled(run: [Vial], percent: Amount, fitting: Fitting = Fittin
     var used = rows.filter(row => row.is_usable())
     fitted = fit(edit used, fitting)
     var table_text = "c{compound}: {fitted.title()}\n"
-    table_text.add("line vial type known concentration status cause\n")
+    heading = if fitting.percent is none { "" } else { "deviation %" }
+    table_text.add("line vial type known concentration {heading} status cause\n")
     for at, row in rows {
       Outcome { number, status, causes } = outcome(rows, at, used, fitted, percent)
       known = row.known.map(level => level.plain()) else ""
-      expected: List<Text> = [
+      var expected: List<Text> = [
         "{row.line}",
         row.name(),
         row.kind.name,
@@ -277,6 +282,7 @@ pub fn expect_as_modeled(run: [Vial], percent: Amount, fitting: Fitting = Fittin
         status,
         causes.join("; "),
       ]
+      if fitting.percent is not none { expected.insert(5, fitted.deviation_cell(row)) }
       cells.push(["c{compound}"] + expected)
       table_text.add("{expected.join(" ")}\n")
       if row.kind == :sample and status != "valid" { exit_code = 1 }

@@ -56,11 +56,20 @@ pub fn Quotient.rounded(self, digits: Int) -> Amount {
     exponent += 1
   }
 
-  division = scaled.top.div_rem_floor(scaled.bottom) else panic("bottom is above 0")
+  Amount { units: scaled.nearest_whole(), exponent }
+}
+
+pub fn Quotient.in_tenths(self) -> Text {
+  tenths = @abs().mul(whole(10)).nearest_whole()
+  "{if @sign() < 0 and tenths > 0 { "-" } else { "" }}{tenths / 10}.{tenths % 10}"
+}
+
+fn Quotient.nearest_whole(self) -> Int {
+  division = @top.div_rem_floor(@bottom) else panic("bottom is above 0")
   units = division.quotient.to_int() else panic("there are few digits")
-  versus_half = division.remainder.mul_int(2).compare(scaled.bottom)
+  versus_half = division.remainder.mul_int(2).compare(@bottom)
   rounds_up = versus_half > 0 or (versus_half == 0 and units % 2 == 1)
-  Amount { units: if rounds_up { units + 1 } else { units }, exponent }
+  if rounds_up { units + 1 } else { units }
 }
 
 // units * 10^exponent

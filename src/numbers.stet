@@ -27,6 +27,9 @@ pub fn text(value: Fraction) -> Text { round(value, usual_digits).text() }
 // Prints every digit of a value that came from `parse`.
 pub fn exact_text(value: Fraction) -> Text { round(value, value.numerator.decimal().size).text() }
 
+// Prints a value with exactly one decimal place. One that rounds to 0 has no sign.
+pub fn text_in_tenths(value: Fraction) -> Text { round_at(value, -1).fixed_text() }
+
 // Prints a value to six significant digits, or to more if rounding would take it outside `low` to
 // `high`. Those two have to come from `parse`, so that some number of digits is enough.
 pub fn text_within(value: Fraction, low: Fraction, high: Fraction) -> Text {
@@ -44,7 +47,10 @@ type Rounded { units: Integer, exponent: Int }
 
 fn round(value: Fraction, digits: Int) -> Rounded {
   if value.numerator.is_zero() { return Rounded { units: Integer.from_int(0), exponent: 0 } }
-  exponent = leading_place(value.abs()) - (digits - 1)
+  round_at(value, leading_place(value.abs()) - (digits - 1))
+}
+
+fn round_at(value: Fraction, exponent: Int) -> Rounded {
   scaled = value.times(power_of_ten(-exponent))
   units = scaled.numerator.div_rounded(scaled.denominator, :half_even)
     else panic("a denominator is above 0")
@@ -93,15 +99,16 @@ fn scale_to_whole_numbers(fractions: [Fraction]) -> List<Integer> {
   })
 }
 
-fn Rounded.text(self) -> Text {
+fn Rounded.text(self) -> Text { @fixed_text().without_trailing_zeros() }
+
+fn Rounded.fixed_text(self) -> Text {
   sign = if @units.negative { "-" } else { "" }
   digits = @units.magnitude.decimal()
   if @exponent >= 0 { return "{sign}{digits}{"0".repeat(@exponent)}" }
 
   padded = digits.pad_start(1 - @exponent, '0')
   point = padded.size + @exponent
-  number = "{sign}{padded[..point]}.{padded[point..]}"
-  number.without_trailing_zeros()
+  "{sign}{padded[..point]}.{padded[point..]}"
 }
 
 // Returns the place of a positive value's first digit: 0 for units, 1 for tens, -1 for tenths.

@@ -25,6 +25,23 @@ test "a tie is rounded to the even digit" {
   expect text(number("1.000015")) == "1.00002"
 }
 
+test "tenths always have one place, with a tie going to the even digit, and 0 has no sign" {
+  (thousandths, shown) = each(
+    (3_249, "3.2"),
+    (3_250, "3.2"),
+    (3_251, "3.3"),
+    (3_350, "3.4"),
+    (-14_000, "-14.0"),
+    (99_950, "100.0"),
+    (0, "0.0"),
+    (-50, "0.0"),
+    (-51, "-0.1"),
+    (-150, "-0.2"),
+    (-250, "-0.2"),
+  )
+  expect text_in_tenths(Fraction.of(thousandths).over(Fraction.of(1000))) == shown
+}
+
 test "rounding never takes a value outside its range" {
   (low, high) = (number("1.0000004"), number("9.9999996"))
   expect text_within(number("1.00000041"), low, high) == "1.0000004"

@@ -1,5 +1,5 @@
 // Turns one injection's areas into a concentration, before any control is considered.
-import ./calibration { Calibration, FitProblem, Line }
+import ./calibration { Calibration, FitProblem, Line, is_usable, point }
 import ./fraction { Fraction, at_most }
 import ./injection { Injection }
 
@@ -50,6 +50,23 @@ pub fn measure(injection: Injection, calibration: Calibration) -> Reading {
     :fitted(_) if not injection.has_peak() => :unreadable(:no_peak)
     :fitted(line) => place_in_range(line.concentration(ratio), line)
   }
+}
+
+// Returns how far a used or rejected calibrant reads from its known concentration, in percent.
+pub fn deviation(injection: Injection, calibration: Calibration) -> Fraction? {
+  claim (result is not none) == (is_usable(injection) and calibration is :fitted(_))
+
+  // percent / 100 * known == value - known, with the denominators cleared.
+  claim if result is some(percent) {
+    injection.role is :calibrant(some(known))
+      and measure(injection, calibration) is :in_range(value) | :too_low(value) | :too_high(value)
+      and percent.top() * known.top() * value.bottom()
+        == 100 * (value.top() * known.bottom() - known.top() * value.bottom()) * percent.bottom()
+  }
+
+  :fitted(line) = calibration else return none
+  usable = try point(injection, :equal)
+  line.concentration(usable.ratio).minus(usable.known).times(Fraction.of(100)).over(usable.known)
 }
 
 fn place_in_range(take value: Fraction, line: Line) -> Reading {

@@ -9,9 +9,16 @@ import ./finding { Cause, Finding }
 import ./fraction { Fraction }
 import ./injection { Injection }
 import ./numbers
+import ./reading
 import ./run_file { Compound }
 
-const headings: List<Text> = ["line", "vial", "type", "known", "concentration", "status", "cause"]
+fn shows_deviation(method: Method) -> Bool { method.calibrant_tolerance is not none }
+
+fn headings(method: Method) -> List<Text> {
+  var names: List<Text> = ["line", "vial", "type", "known", "concentration"]
+  if shows_deviation(method) { names.push("deviation %") }
+  names + ["status", "cause"]
+}
 
 // Returns the lines that go above the tables.
 pub fn settings(tolerance_percent: Fraction, method: Method) -> Text {
@@ -27,17 +34,13 @@ pub fn settings(tolerance_percent: Fraction, method: Method) -> Text {
 // Returns a line about the calibration, and then a table with a row for each vial.
 pub fn as_table(compound: Compound, analysis: Analysis) -> Text {
   title = printf.replace_control_chars("{compound.name}: {calibration_text(analysis.calibration)}")
-  body = unicode.format_table([headings] + rows(compound, analysis), [
-    :right,
-    :left,
-    :left,
-    :right,
-    :right,
-  ])
+  var alignments: List<unicode.Align> = [:right, :left, :left, :right, :right]
+  if shows_deviation(analysis.method) { alignments.push(:right) }
+  body = unicode.format_table([headings(analysis.method)] + rows(compound, analysis), alignments)
   "{title}\n{body}"
 }
 
-pub fn csv_header() -> Text { "compound,{headings.join(",")}\n" }
+pub fn csv_header(method: Method) -> Text { "compound,{headings(method).join(",")}\n" }
 
 // Returns the table's rows, each with the compound's name. No cell can run as a formula.
 pub fn as_csv(compound: Compound, analysis: Analysis) -> Text {
@@ -56,15 +59,21 @@ fn rows(compound: Compound, analysis: Analysis) -> List<List<Text>> {
       :sample => ("sample", none)
     }
 
-    cells.push([
+    var row: List<Text> = [
       "{injection.line_number}",
       injection.vial,
       vial_type,
       known.map(level => numbers.exact_text(level)) else "",
       concentration_text(found, analysis.calibration),
-      found.status.label,
-      found.causes.map(cause => cause_text(cause, compound.injections)).join("; "),
-    ])
+    ]
+    if shows_deviation(analysis.method) {
+      deviation = reading.deviation(injection, analysis.calibration)
+      row.push(deviation.map(percent => numbers.text_in_tenths(percent)) else "")
+    }
+
+    row.push(found.status.label)
+    row.push(found.causes.map(cause => cause_text(cause, compound.injections)).join("; "))
+    cells.push(row)
   }
 
   cells
