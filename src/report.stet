@@ -12,6 +12,8 @@ import ./numbers
 import ./reading
 import ./run_file { Compound }
 
+const csv_deviation_column = 6
+
 fn shows_deviation(method: Method) -> Bool { method.calibrant_tolerance is not none }
 
 fn headings(method: Method) -> List<Text> {
@@ -44,8 +46,26 @@ pub fn csv_header(method: Method) -> Text { "compound,{headings(method).join(","
 
 // Returns the table's rows, each with the compound's name. No cell can run as a formula.
 pub fn as_csv(compound: Compound, analysis: Analysis) -> Text {
+  var text = ""
+  for row in rows(compound, analysis) {
+    cells = [compound.name] + row
+
+    // The writer would quote a whole row for a minus sign, though only its names can be formulas.
+    is_only_negative = shows_deviation(analysis.method)
+      and cells[csv_deviation_column].starts_with("-")
+      and safe_csv_line(cells[..csv_deviation_column])
+        == bare_csv_line(cells[..csv_deviation_column])
+    text.add(if is_only_negative { bare_csv_line(cells) } else { safe_csv_line(cells) })
+  }
+
+  text
+}
+
+fn bare_csv_line(cells: [Text]) -> Text { "{cells.join(",")}\n" }
+
+fn safe_csv_line(cells: [Text]) -> Text {
   var writer = csv.Writer.for_people(',', line_ending: :lf)
-  for row in rows(compound, analysis) { writer.write_row([compound.name] + row) }
+  writer.write_row(cells)
   writer.take_text()
 }
 

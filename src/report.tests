@@ -76,3 +76,18 @@ test "a name in the CSV can't run as a formula" {
   expect csv.rows(as_csv(compounds[0], analyze(compounds[0].injections, number("10"))), ',')
     == [["a", "2", "'=A1", "calibrant", "1", "", "used", ""]]
 }
+
+test "a negative deviation doesn't put its CSV row in quotes, though a name still does" {
+  vials = "C1,calibrant,1,1,1\nC2,calibrant,1,2.4,2\nC3,calibrant,1,1.8,2\n=A1,calibrant,1,1.8,2\nC5,calibrant,1,3,3"
+  compounds = run_file.parse("vial,type,internal standard,a area,a known\n{vials}")
+  analyzed =
+    analyze(compounds[0].injections, number("10"), Method { calibrant_tolerance: number("20") })
+  expect as_csv(compounds[0], analyzed) == """
+    a,2,C1,calibrant,1,,0.0,used,
+    a,3,C2,calibrant,2,,20.0,used,
+    a,4,C3,calibrant,2,,-10.0,used,
+    "a","5","'=A1","calibrant","2","","-10.0","used",""
+    a,6,C5,calibrant,3,,0.0,used,
+
+    """
+}
