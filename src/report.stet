@@ -12,14 +12,15 @@ import ./numbers
 import ./reading
 import ./run_file { Compound }
 
-const csv_deviation_column = 6
+// Where the deviation goes in a row of the table, if it's shown.
+const deviation_column = 5
 
 fn shows_deviation(method: Method) -> Bool { method.calibrant_tolerance is not none }
 
 fn headings(method: Method) -> List<Text> {
-  var names: List<Text> = ["line", "vial", "type", "known", "concentration"]
-  if shows_deviation(method) { names.push("deviation %") }
-  names + ["status", "cause"]
+  var names: List<Text> = ["line", "vial", "type", "known", "concentration", "status", "cause"]
+  if shows_deviation(method) { names.insert(deviation_column, "deviation %") }
+  names
 }
 
 // Returns the lines that go above the tables.
@@ -46,27 +47,28 @@ pub fn csv_header(method: Method) -> Text { "compound,{headings(method).join(","
 
 // Returns the table's rows, each with the compound's name. No cell can run as a formula.
 pub fn as_csv(compound: Compound, analysis: Analysis) -> Text {
-  var text = ""
+  var text = "", writer = csv_writer()
   for row in rows(compound, analysis) {
     cells = [compound.name] + row
 
-    // The writer would quote a whole row for a minus sign, though only its names can be formulas.
-    is_only_negative = shows_deviation(analysis.method)
-      and cells[csv_deviation_column].starts_with("-")
-      and safe_csv_line(cells[..csv_deviation_column])
-        == bare_csv_line(cells[..csv_deviation_column])
-    text.add(if is_only_negative { bare_csv_line(cells) } else { safe_csv_line(cells) })
+    // The writer would put a whole row in quotes just for its deviation's minus sign.
+    is_negative = shows_deviation(analysis.method) and row[deviation_column].starts_with("-")
+    if is_negative and needs_no_escaping([compound.name] + row[..deviation_column]) {
+      text.add("{writer.take_text()}{cells.join(",")}\n")
+    } else {
+      writer.write_row(cells)
+    }
   }
 
-  text
+  text + writer.take_text()
 }
 
-fn bare_csv_line(cells: [Text]) -> Text { "{cells.join(",")}\n" }
+fn csv_writer() -> csv.Writer { csv.Writer.for_people(',', line_ending: :lf) }
 
-fn safe_csv_line(cells: [Text]) -> Text {
-  var writer = csv.Writer.for_people(',', line_ending: :lf)
+fn needs_no_escaping(cells: [Text]) -> Bool {
+  var writer = csv_writer()
   writer.write_row(cells)
-  writer.take_text()
+  writer.take_text() == "{cells.join(",")}\n"
 }
 
 fn rows(compound: Compound, analysis: Analysis) -> List<List<Text>> {
@@ -85,14 +87,17 @@ fn rows(compound: Compound, analysis: Analysis) -> List<List<Text>> {
       vial_type,
       known.map(level => numbers.exact_text(level)) else "",
       concentration_text(found, analysis.calibration),
+      found.status.label,
+      found.causes.map(cause => cause_text(cause, compound.injections)).join("; "),
     ]
     if shows_deviation(analysis.method) {
       deviation = reading.deviation(injection, analysis.calibration)
-      row.push(deviation.map(percent => numbers.text_in_tenths(percent)) else "")
+      row.insert(
+        deviation_column,
+        deviation.map(percent => numbers.text_in_tenths(percent)) else "",
+      )
     }
 
-    row.push(found.status.label)
-    row.push(found.causes.map(cause => cause_text(cause, compound.injections)).join("; "))
     cells.push(row)
   }
 
