@@ -1,63 +1,94 @@
-// Shows that `solve`'s formulas give the best line. Multiplying every coordinate by a common
-// denominator makes the points whole numbers, and whole_fit has the algebra for those.
+// Shows that `solve`'s formulas give the best line. Multiplying every coordinate and weight by a
+// common denominator makes the points whole numbers, and whole_fit has the algebra for those.
 part of least_squares
 
-spec data Totals { x: Rational, y: Rational, xx: Rational, xy: Rational }
+spec data Totals {
+  weight: Rational,
+  x: Rational,
+  y: Rational,
+  xx: Rational,
+  xy: Rational,
+  yy: Rational,
+}
 
 spec fn PointSums.exact(self) -> Totals {
-  Totals { x: rational.of(@x), y: rational.of(@y), xx: rational.of(@xx), xy: rational.of(@xy) }
+  Totals {
+    weight: rational.of(@weight),
+    x: rational.of(@x),
+    y: rational.of(@y),
+    xx: rational.of(@xx),
+    xy: rational.of(@xy),
+    yy: rational.of(@yy),
+  }
 }
 
 spec fn totals_of(points: [ExactPoint]) -> Totals {
+  claim if points.size > 0 { result.weight.top > 0 } else { result.weight.top == 0 }
+
   zero = rational.whole(0)
-  last = points.last() else return Totals { x: zero, y: zero, xx: zero, xy: zero }
+  last = points.last()
+    else return Totals { weight: zero, x: zero, y: zero, xx: zero, xy: zero, yy: zero }
   rest = totals_of(points[..points.size - 1])
   Totals {
-    x: rest.x.plus(last.x),
-    y: rest.y.plus(last.y),
-    xx: rest.xx.plus(last.x.times(last.x)),
-    xy: rest.xy.plus(last.x.times(last.y)),
+    weight: rest.weight.plus(last.weight),
+    x: rest.x.plus(last.weight.times(last.x)),
+    y: rest.y.plus(last.weight.times(last.y)),
+    xx: rest.xx.plus(last.weight.times(last.x).times(last.x)),
+    xy: rest.xy.plus(last.weight.times(last.x).times(last.y)),
+    yy: rest.yy.plus(last.weight.times(last.y).times(last.y)),
   }
 }
 
 // This is the shape of both the spread and the rise.
-spec fn moment_of(count: Rational, ab: Rational, a: Rational, b: Rational) -> Rational {
+spec fn moment_of(weight: Rational, ab: Rational, a: Rational, b: Rational) -> Rational {
   opaque
-  count.times(ab).minus(a.times(b))
+  weight.times(ab).minus(a.times(b))
 }
 
 spec fn spread_of(points: [ExactPoint]) -> Rational {
   totals = totals_of(points)
-  moment_of(rational.whole(points.size), totals.xx, totals.x, totals.x)
+  moment_of(totals.weight, totals.xx, totals.x, totals.x)
 }
 
 spec fn rise_of(points: [ExactPoint]) -> Rational {
   totals = totals_of(points)
-  moment_of(rational.whole(points.size), totals.xy, totals.x, totals.y)
+  moment_of(totals.weight, totals.xy, totals.x, totals.y)
 }
 
-// Each of `points`, with its coordinates multiplied by `denominator`.
+spec fn ratio_spread_of(points: [ExactPoint]) -> Rational {
+  totals = totals_of(points)
+  moment_of(totals.weight, totals.yy, totals.y, totals.y)
+}
+
+// Each of `points`, with its coordinates and weight multiplied by `denominator`.
 spec data Scaled { points: List<WholePoint>, denominator: Int }
 
 spec fn is_scaling(points: [ExactPoint], wholes: [WholePoint], denominator: Int) -> Bool {
   denominator > 0 and wholes.size == points.size and every at in 0..points.size {
     points[at].x.is_worth(wholes[at].x, denominator)
       and points[at].y.is_worth(wholes[at].y, denominator)
+      and points[at].weight.is_worth(wholes[at].weight, denominator)
   }
 }
 
 spec fn scale(points: [ExactPoint]) -> Scaled {
+  claim result.denominator > 0
+
   last = points.last() else return Scaled { points: [], denominator: 1 }
   rest = scale(points[..points.size - 1])
-  factor = last.x.bottom * last.y.bottom
+  factor = last.x.bottom * last.y.bottom * last.weight.bottom
   added = WholePoint {
-    x: last.x.top * last.y.bottom * rest.denominator,
-    y: last.y.top * last.x.bottom * rest.denominator,
+    x: last.x.top * last.y.bottom * last.weight.bottom * rest.denominator,
+    y: last.y.top * last.x.bottom * last.weight.bottom * rest.denominator,
+    weight: last.weight.top * last.x.bottom * last.y.bottom * rest.denominator,
   }
 
   Scaled {
-    points: rest.points.map(each => WholePoint { x: each.x * factor, y: each.y * factor })
-      + [added],
+    points: rest.points.map(each => WholePoint {
+      x: each.x * factor,
+      y: each.y * factor,
+      weight: each.weight * factor,
+    }) + [added],
     denominator: rest.denominator * factor,
   }
 }
@@ -68,56 +99,105 @@ proof fn scale_is_scaling(points: [ExactPoint]) {
   if points.last() is some(last) {
     earlier = points[..points.size - 1]
     scale_is_scaling(earlier)
-    (rest, all, factor) = (scale(earlier), scale(points), last.x.bottom * last.y.bottom)
+    (rest, all, factor) =
+      (scale(earlier), scale(points), last.x.bottom * last.y.bottom * last.weight.bottom)
     prove every at in 0..earlier.size {
       points[at].x.is_worth(all.points[at].x, all.denominator)
         and points[at].y.is_worth(all.points[at].y, all.denominator)
+        and points[at].weight.is_worth(all.points[at].weight, all.denominator)
     } by {
       rational.expands(points[at].x, rest.points[at].x, rest.denominator, factor)
+      rational.expands(points[at].y, rest.points[at].y, rest.denominator, factor)
+      rational.expands(points[at].weight, rest.points[at].weight, rest.denominator, factor)
     }
   }
 }
 
 proof fn totals_are_scaled(points: [ExactPoint], wholes: [WholePoint], unit: Int) {
   require is_scaling(points, wholes, unit)
-  claim totals_of(points).x.is_worth(sums_of(wholes).x, unit)
-  claim totals_of(points).y.is_worth(sums_of(wholes).y, unit)
-  claim totals_of(points).xx.is_worth(sums_of(wholes).xx, unit * unit)
-  claim totals_of(points).xy.is_worth(sums_of(wholes).xy, unit * unit)
+  claim totals_of(points).weight.is_worth(sums_of(wholes).weight, unit)
+  claim totals_of(points).x.is_worth(sums_of(wholes).x, unit * unit)
+  claim totals_of(points).y.is_worth(sums_of(wholes).y, unit * unit)
+  claim totals_of(points).xx.is_worth(sums_of(wholes).xx, unit * unit * unit)
+  claim totals_of(points).xy.is_worth(sums_of(wholes).xy, unit * unit * unit)
+  claim totals_of(points).yy.is_worth(sums_of(wholes).yy, unit * unit * unit)
 
   if points.last() is some(last) {
     at = points.size - 1
     totals_are_scaled(points[..at], wholes[..at], unit)
     (totals, sums, whole) = (totals_of(points[..at]), sums_of(wholes[..at]), wholes[at])
-    rational.sum_is_worth(totals.x, last.x, sums.x, whole.x, unit)
-    rational.sum_is_worth(totals.y, last.y, sums.y, whole.y, unit)
+    rational.sum_is_worth(totals.weight, last.weight, sums.weight, whole.weight, unit)
+    term_is_scaled(totals.x, last.weight, last.x, sums.x, whole.weight, whole.x, unit, unit)
+    term_is_scaled(totals.y, last.weight, last.y, sums.y, whole.weight, whole.y, unit, unit)
+
+    (x, x_top) = (last.weight.times(last.x), whole.weight * whole.x)
+    (y, y_top) = (last.weight.times(last.y), whole.weight * whole.y)
+    term_is_scaled(totals.xx, x, last.x, sums.xx, x_top, whole.x, unit * unit, unit)
+    term_is_scaled(totals.xy, x, last.y, sums.xy, x_top, whole.y, unit * unit, unit)
+    term_is_scaled(totals.yy, y, last.y, sums.yy, y_top, whole.y, unit * unit, unit)
   }
 }
 
+proof fn term_is_scaled(
+  total: Rational,
+  a: Rational,
+  b: Rational,
+  total_top: Int,
+  a_top: Int,
+  b_top: Int,
+  a_bottom: Int,
+  b_bottom: Int,
+) {
+  require total.is_worth(total_top, a_bottom * b_bottom)
+  require a.is_worth(a_top, a_bottom), b.is_worth(b_top, b_bottom)
+  claim a.times(b).is_worth(a_top * b_top, a_bottom * b_bottom)
+  claim total.plus(a.times(b)).is_worth(total_top + a_top * b_top, a_bottom * b_bottom)
+
+  rational.product_is_worth(a, b, a_top, a_bottom, b_top, b_bottom)
+  rational.sum_is_worth(total, a.times(b), total_top, a_top * b_top, a_bottom * b_bottom)
+}
+
+// The denominator of a moment, if `unit` is that of the points.
+spec fn moment_unit(unit: Int) -> Int { (unit * unit) * (unit * unit) }
+
 proof fn moment_is_scaled(
-  count: Int,
+  weight: Rational,
   ab: Rational,
   a: Rational,
   b: Rational,
+  weight_top: Int,
   ab_top: Int,
   a_top: Int,
   b_top: Int,
   unit: Int,
 ) {
-  require ab.is_worth(ab_top, unit * unit), a.is_worth(a_top, unit), b.is_worth(b_top, unit)
-  claim moment_of(rational.whole(count), ab, a, b)
-    .is_worth(count * ab_top - a_top * b_top, unit * unit)
+  require weight.is_worth(weight_top, unit), ab.is_worth(ab_top, unit * unit * unit)
+  require a.is_worth(a_top, unit * unit), b.is_worth(b_top, unit * unit)
+  claim moment_of(weight, ab, a, b).is_worth(weight_top * ab_top - a_top * b_top, moment_unit(unit))
+
+  rational.product_is_worth(weight, ab, weight_top, unit, ab_top, unit * unit * unit)
+  rational.product_is_worth(a, b, a_top, unit * unit, b_top, unit * unit)
+  rational.sum_is_worth(
+    weight.times(ab),
+    a.times(b),
+    weight_top * ab_top,
+    a_top * b_top,
+    moment_unit(unit),
+  )
 }
 
 proof fn spread_and_rise_are_scaled(points: [ExactPoint], wholes: [WholePoint], unit: Int) {
   require is_scaling(points, wholes, unit)
-  claim spread_of(points).is_worth(sums_of(wholes).spread(), unit * unit)
-  claim rise_of(points).is_worth(sums_of(wholes).rise(), unit * unit)
+  claim spread_of(points).is_worth(sums_of(wholes).spread(), moment_unit(unit))
+  claim rise_of(points).is_worth(sums_of(wholes).rise(), moment_unit(unit))
+  claim ratio_spread_of(points).is_worth(sums_of(wholes).y_spread(), moment_unit(unit))
 
   totals_are_scaled(points, wholes, unit)
-  (totals, sums) = (totals_of(points), sums_of(wholes))
-  moment_is_scaled(points.size, totals.xx, totals.x, totals.x, sums.xx, sums.x, sums.x, unit)
-  moment_is_scaled(points.size, totals.xy, totals.x, totals.y, sums.xy, sums.x, sums.y, unit)
+  Totals { weight, x, y, xx, xy, yy } = totals_of(points)
+  sums = sums_of(wholes)
+  moment_is_scaled(weight, xx, x, x, sums.weight, sums.xx, sums.x, sums.x, unit)
+  moment_is_scaled(weight, xy, x, y, sums.weight, sums.xy, sums.x, sums.y, unit)
+  moment_is_scaled(weight, yy, y, y, sums.weight, sums.yy, sums.y, sums.y, unit)
 }
 
 spec fn scaled_line(slope: Rational, intercept: Rational, unit: Int) -> WholeLine {
@@ -154,7 +234,7 @@ proof fn error_is_scaled(
   spec line = scaled_line(slope, intercept, unit)
   spec bottom = line.scale * unit
   claim squared_error(points, slope, intercept)
-    .is_worth(line.squared_error(wholes), bottom * bottom)
+    .is_worth(line.squared_error(wholes), unit * (bottom * bottom))
 
   if points.last() is some(last) {
     at = points.size - 1
@@ -162,11 +242,14 @@ proof fn error_is_scaled(
     miss_is_scaled(last, wholes[at], unit, slope, intercept)
     (miss, top) = (last.y.minus(slope.times(last.x).plus(intercept)), line.miss(wholes[at]))
     rational.product_is_worth(miss, miss, top, bottom, top, bottom)
-    rational.sum_is_worth(
+    term_is_scaled(
       squared_error(points[..at], slope, intercept),
+      last.weight,
       miss.times(miss),
       line.squared_error(wholes[..at]),
+      wholes[at].weight,
       top * top,
+      unit,
       bottom * bottom,
     )
   }
@@ -177,7 +260,7 @@ spec fn follows_formulas(points: [ExactPoint], slope: Rational, intercept: Ratio
   points.size > 0
     and spread_of(points).top > 0
     and slope == rise_of(points).over(spread_of(points))
-    and intercept == totals.y.minus(slope.times(totals.x)).over(rational.whole(points.size))
+    and intercept == totals.y.minus(slope.times(totals.x)).over(totals.weight)
 }
 
 proof fn formulas_solve(
@@ -199,11 +282,13 @@ proof fn formulas_solve(
     spread_of(points),
     sums.rise(),
     sums.spread(),
-    unit * unit,
+    moment_unit(unit),
   )
 
-  bottom = slope.bottom * unit
-  rational.expands(totals.y, sums.y, unit, slope.bottom)
+  bottom = slope.bottom * (unit * unit)
+  rational.expands(totals.y, sums.y, unit * unit, slope.bottom)
+  rational.expands(totals.weight, sums.weight, unit, slope.bottom * unit)
+  rational.product_is_worth(slope, totals.x, slope.top, slope.bottom, sums.x, unit * unit)
   rational.sum_is_worth(
     totals.y,
     slope.times(totals.x),
@@ -214,9 +299,9 @@ proof fn formulas_solve(
   top = sums.y * slope.bottom - slope.top * sums.x
   rational.quotient_is_worth(
     totals.y.minus(slope.times(totals.x)),
-    rational.whole(points.size),
+    totals.weight,
     top,
-    sums.count * bottom,
+    sums.weight * (slope.bottom * unit),
     bottom,
   )
   worths_solve(sums, unit, slope, intercept)
@@ -226,7 +311,7 @@ proof fn worths_solve(sums: Sums, unit: Int, slope: Rational, intercept: Rationa
   require slope.is_worth(sums.rise(), sums.spread())
   require intercept.is_worth(
     sums.y * slope.bottom - slope.top * sums.x,
-    sums.count * (slope.bottom * unit),
+    sums.weight * (slope.bottom * unit),
   )
   claim scaled_line(slope, intercept, unit).solves(sums)
 }
@@ -272,8 +357,8 @@ proof fn errors_compare(
   b_scale: Int,
   unit: Int,
 ) {
-  require a.is_worth(a_top, (a_scale * unit) * (a_scale * unit))
-  require b.is_worth(b_top, (b_scale * unit) * (b_scale * unit))
+  require a.is_worth(a_top, unit * ((a_scale * unit) * (a_scale * unit)))
+  require b.is_worth(b_top, unit * ((b_scale * unit) * (b_scale * unit)))
   require a_top * (b_scale * b_scale) <= b_top * (a_scale * a_scale)
   claim a.is_at_most(b)
 
@@ -281,9 +366,9 @@ proof fn errors_compare(
     a,
     b,
     a_top,
-    (a_scale * unit) * (a_scale * unit),
+    unit * ((a_scale * unit) * (a_scale * unit)),
     b_top,
-    (b_scale * unit) * (b_scale * unit),
+    unit * ((b_scale * unit) * (b_scale * unit)),
   )
 }
 
