@@ -99,7 +99,7 @@ pub fn fit(points: [Point]) -> Calibration {
   :fitted(Line { slope, intercept, low, high })
 }
 
-spec fn is_range_of(points: [Point], low: Fraction, high: Fraction) -> Bool {
+pub spec fn is_range_of(points: [Point], low: Fraction, high: Fraction) -> Bool {
   points.any(each => each.known == low)
     and points.any(each => each.known == high)
     and every each in points { at_most(low, each.known) and at_most(each.known, high) }
@@ -126,8 +126,14 @@ pub fn range_of(points: [Point]) -> (Fraction, Fraction)? {
 // Returns the concentration at which the line has this ratio, even if that's outside the range.
 pub fn Line.concentration(self, ratio: Fraction) -> Fraction {
   claim @has_ratio_at(result, ratio.top(), ratio.bottom())
+  claim rational.of(result) == @reading(rational.of(ratio))
 
   ratio.minus(@intercept).over(@slope)
+}
+
+pub spec fn Line.reading(self, ratio: Rational) -> Rational {
+  opaque
+  ratio.minus(rational.of(@intercept)).over(rational.of(@slope))
 }
 
 // Whether slope * concentration + intercept == top / bottom, with the denominators cleared.

@@ -9,13 +9,11 @@ pub data Point { known: Fraction, ratio: Fraction, weight: Fraction } where weig
 
 pub spec data ExactPoint { x: Rational, y: Rational, weight: Rational } where weight.top > 0
 
-pub spec fn exact_points(points: [Point]) -> [ExactPoint] {
-  points.map(each => ExactPoint {
-    x: rational.of(each.known),
-    y: rational.of(each.ratio),
-    weight: rational.of(each.weight),
-  })
+pub spec fn Point.exact(self) -> ExactPoint {
+  ExactPoint { x: rational.of(@known), y: rational.of(@ratio), weight: rational.of(@weight) }
 }
+
+pub spec fn exact_points(points: [Point]) -> [ExactPoint] { points.map(each => each.exact()) }
 
 // The sum of the squares of the points' distances above or below a line, each times its weight.
 pub spec fn squared_error(points: [ExactPoint], slope: Rational, intercept: Rational) -> Rational {
@@ -34,6 +32,26 @@ pub spec fn is_best_fit(points: [ExactPoint], slope: Fraction, intercept: Fracti
       error.is_at_most(squared_error(points, other_slope, other_intercept))
     }
   }
+}
+
+// Whether some line has this squared error, and none has a smaller one.
+pub spec fn is_least_error(points: [ExactPoint], error: Rational) -> Bool {
+  opaque
+  is_reached = any slope: Rational {
+    any intercept: Rational { squared_error(points, slope, intercept).is_at_most(error) }
+  }
+
+  is_reached and every slope: Rational {
+    every intercept: Rational { error.is_at_most(squared_error(points, slope, intercept)) }
+  }
+}
+
+// The best line's squared error, if the points have two concentrations.
+pub spec fn least_error_of(points: [ExactPoint]) -> Rational {
+  opaque
+  (weight, spread, rise) = (totals_of(points).weight, spread_of(points), rise_of(points))
+  if weight.top <= 0 or spread.top <= 0 { return rational.whole(0) }
+  spread.times(ratio_spread_of(points)).minus(rise.times(rise)).over(weight.times(spread))
 }
 
 pub spec fn has_two_levels(points: [ExactPoint]) -> Bool {
@@ -68,12 +86,21 @@ pub fn solve(points: [Point]) -> (Fraction, Fraction)? {
 
 // Returns the best line's error, or none unless the points have two concentrations.
 pub fn least_error(points: [Point]) -> Fraction? {
+  spec exact = exact_points(points)
+  claim (result is not none) == has_two_levels(exact)
+  claim if result is some(error) { rational.of(error) == least_error_of(exact) }
+  claim if result is some(error) { is_least_error(exact, rational.of(error)) }
+
   sums = add_up(points)
   spread = moment(sums.weight, sums.xx, sums.x, sums.x)
+  prove rational.of(spread) == spread_of(exact)
+  proof spread_shows_two_levels(exact)
   if not spread.is_positive() { return none }
 
   rise = moment(sums.weight, sums.xy, sums.x, sums.y)
   ratio_spread = moment(sums.weight, sums.yy, sums.y, sums.y)
+  prove rational.of(rise) == rise_of(exact) and rational.of(ratio_spread) == ratio_spread_of(exact)
+  proof formula_gives_least_error(exact)
   spread.times(ratio_spread).minus(rise.times(rise)).over(sums.weight.times(spread))
 }
 

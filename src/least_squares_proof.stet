@@ -386,6 +386,106 @@ proof fn formulas_give_best_fit(points: [ExactPoint], slope: Fraction, intercept
   }
 }
 
+proof fn formula_gives_least_error(points: [ExactPoint]) {
+  require points.size > 0, spread_of(points).top > 0
+  claim is_least_error(points, least_error_of(points))
+
+  (totals, slope) = (totals_of(points), rise_of(points).over(spread_of(points)))
+  intercept = totals.y.minus(slope.times(totals.x)).over(totals.weight)
+  formulas_reach_least_error(points, slope, intercept)
+  prove every other_slope: Rational {
+    every other_intercept: Rational {
+      least_error_of(points).is_at_most(squared_error(points, other_slope, other_intercept))
+    }
+  } by {
+    formulas_beat(points, slope, intercept, other_slope, other_intercept)
+    rational.order_chains(
+      least_error_of(points),
+      squared_error(points, slope, intercept),
+      squared_error(points, other_slope, other_intercept),
+    )
+  }
+}
+
+proof fn formulas_reach_least_error(points: [ExactPoint], slope: Rational, intercept: Rational) {
+  require follows_formulas(points, slope, intercept)
+
+  spec error = squared_error(points, slope, intercept)
+  claim error.is_at_most(least_error_of(points)) and least_error_of(points).is_at_most(error)
+
+  (wholes, unit) = (scale(points).points, scale(points).denominator)
+  scale_is_scaling(points)
+  formulas_solve(points, wholes, unit, slope, intercept)
+  (sums, best) = (sums_of(wholes), scaled_line(slope, intercept, unit))
+  whole_fit.solution_is_best(wholes, best, best)
+  error_is_scaled(points, wholes, unit, slope, intercept)
+  least_error_is_scaled(points, wholes, unit)
+  errors_match(
+    error,
+    least_error_of(points),
+    best.squared_error(wholes),
+    best.scale,
+    sums.least_error(),
+    sums.weight * sums.spread(),
+    unit,
+  )
+}
+
+proof fn least_error_is_scaled(points: [ExactPoint], wholes: [WholePoint], unit: Int) {
+  require is_scaling(points, wholes, unit), points.size > 0, spread_of(points).top > 0
+
+  spec sums = sums_of(wholes)
+  claim least_error_of(points)
+    .is_worth(sums.least_error(), sums.weight * sums.spread() * (unit * unit * unit))
+
+  totals_are_scaled(points, wholes, unit)
+  spread_and_rise_are_scaled(points, wholes, unit)
+  (spread, rise, ratio_spread) = (spread_of(points), rise_of(points), ratio_spread_of(points))
+  (weight, bottom) = (totals_of(points).weight, moment_unit(unit))
+  rational.product_is_worth(spread, ratio_spread, sums.spread(), bottom, sums.y_spread(), bottom)
+  rational.product_is_worth(rise, rise, sums.rise(), bottom, sums.rise(), bottom)
+  (all, explained) = (spread.times(ratio_spread), rise.times(rise))
+  rational.sum_is_worth(
+    all,
+    explained,
+    sums.spread() * sums.y_spread(),
+    sums.rise() * sums.rise(),
+    bottom * bottom,
+  )
+
+  (divisor, divisor_top) = (weight.times(spread), sums.weight * sums.spread())
+  rational.product_is_worth(weight, spread, sums.weight, unit, sums.spread(), bottom)
+  rational.expands(divisor, divisor_top, unit * bottom, unit * unit * unit)
+  rational.quotient_is_worth(
+    all.minus(explained),
+    divisor,
+    sums.least_error(),
+    divisor_top * (unit * unit * unit),
+    bottom * bottom,
+  )
+}
+
+proof fn errors_match(
+  a: Rational,
+  b: Rational,
+  a_top: Int,
+  a_scale: Int,
+  b_top: Int,
+  b_scale: Int,
+  unit: Int,
+) {
+  require a.is_worth(a_top, unit * ((a_scale * unit) * (a_scale * unit)))
+  require b.is_worth(b_top, b_scale * (unit * unit * unit))
+  require b_scale * a_top == a_scale * a_scale * b_top
+  claim a.is_at_most(b) and b.is_at_most(a)
+
+  (a_bottom, b_bottom) =
+    (unit * ((a_scale * unit) * (a_scale * unit)), b_scale * (unit * unit * unit))
+  prove a_top * b_bottom == b_top * a_bottom
+  rational.order_is_kept(a, b, a_top, a_bottom, b_top, b_bottom)
+  rational.order_is_kept(b, a, b_top, b_bottom, a_top, a_bottom)
+}
+
 proof fn spread_shows_two_levels(points: [ExactPoint]) {
   claim (spread_of(points).top > 0) == has_two_levels(points)
 

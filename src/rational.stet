@@ -77,3 +77,7 @@ pub proof fn order_is_kept(
   require a.is_worth(a_top, a_bottom), b.is_worth(b_top, b_bottom)
   claim a.is_at_most(b) == (a_top * b_bottom <= b_top * a_bottom)
 }
+
+pub proof fn order_chains(a: Rational, b: Rational, c: Rational) {
+  claim if a.is_at_most(b) and b.is_at_most(c) { a.is_at_most(c) }
+}

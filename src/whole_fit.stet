@@ -60,7 +60,7 @@ proof fn error_expands(line: WholeLine, points: [WholePoint]) {
 }
 
 // The part of the error that no line can avoid.
-spec fn Sums.least_error(self) -> Int { @spread() * @y_spread() - @rise() * @rise() }
+pub spec fn Sums.least_error(self) -> Int { @spread() * @y_spread() - @rise() * @rise() }
 
 proof fn error_is_least_at_solution(line: WholeLine, sums: Sums) {
   require sums.spread() > 0
@@ -88,6 +88,8 @@ pub proof fn solution_is_best(points: [WholePoint], best: WholeLine, other: Whol
   require sums_of(points).spread() > 0, best.solves(sums_of(points))
   claim best.squared_error(points) * (other.scale * other.scale)
     <= other.squared_error(points) * (best.scale * best.scale)
+  claim sums_of(points).weight * sums_of(points).spread() * best.squared_error(points)
+    == best.scale * best.scale * sums_of(points).least_error()
 
   sums = sums_of(points)
 
