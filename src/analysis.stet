@@ -1,6 +1,6 @@
 // Quantifies one compound across a whole run.
-import ./calibrants { Calibrated, Method, calibrate }
-import ./calibration { Calibration, is_calibrated_at, is_fit_of, is_usable, points_of }
+import ./calibrants { Calibrated, Method, calibrate, is_made_from, usable_count, used_of }
+import ./calibration { Calibration, is_calibrated_at, is_usable }
 import ./controls { has_no_control, is_nearest_after, is_nearest_before, reads_within }
 import ./finding { Bracket, Cause, Finding }
 import ./fraction { Fraction, at_most }
@@ -61,15 +61,27 @@ pub fn analyze(
 ) -> Analysis {
   claim result.findings.size == injections.size
 
-  // The line is the least-squares fit to the usable calibrants, or there's a true reason for none.
-  claim is_fit_of(result.calibration, points_of(injections, method.weight))
-  claim result.calibration == calibrate(injections, method).calibration
+  // The line is the best fit to the used calibrants, which meet any calibrant tolerance, and the
+  // range is theirs. Or else there's a true reason for having no line.
+  spec calibrated = calibrate(injections, method)
+  claim result.method == method and result.calibration == calibrated.calibration
+  claim is_made_from(
+    result.calibration,
+    used_of(injections, calibrated.is_used),
+    usable_count(injections),
+    method,
+  )
 
-  // The range is that of the usable calibrants, which are the ones that are reported as used.
-  claim if result.calibration is :fitted(line) { line.has_range_of(injections) }
+  // Those are the ones that are reported as used, and none is rejected unless that was asked for.
+  claim every at, found in result.findings { (found.status == :used) == calibrated.is_used[at] }
   claim every at, injection in injections {
     if injection.role is :calibrant(_) {
-      result.findings[at].status == if is_usable(injection) { :used } else { :left_out }
+      match result.findings[at].status {
+        :used => is_usable(injection)
+        :rejected => is_usable(injection) and method.calibrant_tolerance is not none
+        :left_out => not is_usable(injection)
+        else => false
+      }
     }
   }
 
@@ -166,6 +178,22 @@ pub fn analyze(
           and injection.standard_area.top() > 0
           and at_most(known, value)
       }
+    }
+  }
+
+  // Nobody is given a number that only a rejected calibrant would vouch for.
+  claim every found in result.findings {
+    if found.concentration is some(value) {
+      (any at, lower in injections {
+        result.findings[at].status == :used
+          and lower.role is :calibrant(some(known))
+          and at_most(known, value)
+      })
+        and any at, higher in injections {
+          result.findings[at].status == :used
+            and higher.role is :calibrant(some(known))
+            and at_most(value, known)
+        }
     }
   }
 

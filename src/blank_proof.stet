@@ -37,18 +37,35 @@ pub proof fn blank_changes_no_result(
   claim with_blank[moved(other, at)].status == without[other].status
   claim with_blank[moved(other, at)].concentration == without[other].concentration
 
-  blank_adds_no_point(run, longer, at, run.size, method)
-  prove calibrate(longer, method).calibration == calibrate(run, method).calibration
-  prove every each in 0..run.size {
-    measure(run[each], calibrate(run, method).calibration)
-      == measure(longer[moved(each, at)], calibrate(run, method).calibration)
-  }
-
+  blank_changes_no_calibrant(run, longer, at, other, method)
+  shared = analyze(run, tolerance_percent, method).calibration
+  prove analyze(longer, tolerance_percent, method).calibration == shared
   prove every each in 0..run.size {
     is_passed_control(run, without, each) == is_passed_control(longer, with_blank, moved(each, at))
+  } by {
+    prove is_same_vial(run[each], longer[moved(each, at)])
+    prove measure(run[each], shared) == measure(longer[moved(each, at)], shared)
   }
 
+  prove is_same_vial(run[other], longer[moved(other, at)])
+  prove measure(run[other], shared) == measure(longer[moved(other, at)], shared)
   blank_changes_no_bracket(run, longer, at, other, without, with_blank)
+}
+
+proof fn blank_changes_no_calibrant(
+  run: [Injection],
+  longer: [Injection],
+  at: Size,
+  other: Size,
+  method: Method,
+) {
+  require adds_blank(run, longer, at), other < run.size
+  claim calibrate(longer, method).calibration == calibrate(run, method).calibration
+  claim calibrate(longer, method).is_used[moved(other, at)] == calibrate(run, method).is_used[other]
+
+  blank_adds_no_point(run, longer, at, run.size, method)
+  blank_adds_no_point(run, longer, at, other, method)
+  prove is_usable(longer[moved(other, at)]) == is_usable(run[other])
 }
 
 proof fn blank_adds_no_point(
@@ -59,6 +76,7 @@ proof fn blank_adds_no_point(
   method: Method,
 ) {
   require adds_blank(run, longer, at), count <= run.size
+  claim usable_count(longer[..moved(count, at)]) == usable_count(run[..count])
   claim longer[..moved(count, at)].filter_map(each => calibration.point(each, method.weight))
     == run[..count].filter_map(each => calibration.point(each, method.weight))
 

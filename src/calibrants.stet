@@ -1,8 +1,9 @@
 // Decides which of a run's calibrants are used, and calibrates with those.
-import ./calibration { Calibration, point }
+import ./calibration { Calibration, is_usable, point, points_of }
 import ./fraction { Fraction }
 import ./injection { Injection }
-import ./rejection { Screening }
+import ./least_squares { Point, exact_points }
+import ./rejection { Screening, is_outcome, remaining, screen }
 import ./weight { Weight }
 
 // How the analyst wants the line to be fitted. The tolerance is in percent.
@@ -11,16 +12,161 @@ pub data Method { weight: Weight = :equal, calibrant_tolerance: Fraction? = none
 // `is_used` says, for each injection, whether it's a calibrant that's usable and isn't rejected.
 pub data Calibrated { calibration: Calibration, is_used: List<Bool> }
 
+pub spec fn used_of(injections: [Injection], is_used: [Bool]) -> [Injection] {
+  opaque
+
+  claim every each in result {
+    any at, injection in injections { injection == each and is_used.get(at) == true }
+  }
+
+  last = injections.last() else return []
+  at = injections.size - 1
+  rest = used_of(injections[..at], is_used)
+  if is_used.get(at) == true { rest + [last] } else { rest }
+}
+
+pub spec fn is_used_at(injections: [Injection], is_used: [Bool], level: Fraction) -> Bool {
+  any at, injection in injections {
+    is_used.get(at) == true and injection.role == :calibrant(level)
+  }
+}
+
+pub spec fn usable_count(injections: [Injection]) -> Int {
+  injections.count(each => is_usable(each))
+}
+
+// `rejected` has positions among the usable calibrants.
+pub spec fn marks_used(is_used: [Bool], injections: [Injection], rejected: [Int]) -> Bool {
+  opaque
+  injections.size <= is_used.size and every at, injection in injections {
+    is_used[at] == (is_usable(injection) and not rejected.has(usable_count(injections[..at])))
+  }
+}
+
+// Whether the line and its range, or the reason for having none, follow from just these calibrants.
+pub spec fn is_made_from(
+  calibration: Calibration,
+  used: [Injection],
+  usable: Int,
+  method: Method,
+) -> Bool {
+  opaque
+  is_outcome(calibration, points_of(used, method.weight), usable, method.calibrant_tolerance)
+    and if calibration is :fitted(line) { line.has_range_of(used) }
+}
+
 pub fn calibrate(injections: [Injection], method: Method = Method {}) -> Calibrated {
-  points = injections.filter_map(each => point(each, method.weight))
-  Screening { calibration, rejected } = rejection.screen(points, method.calibrant_tolerance)
+  claim result.is_used.size == injections.size
+  claim is_made_from(
+    result.calibration,
+    used_of(injections, result.is_used),
+    usable_count(injections),
+    method,
+  )
+
+  claim if result.calibration is :fitted(line) {
+    is_used_at(injections, result.is_used, line.low)
+      and is_used_at(injections, result.is_used, line.high)
+  }
+
+  claim every at, injection in injections {
+    if result.is_used[at] != is_usable(injection) {
+      is_usable(injection) and method.calibrant_tolerance is not none
+    }
+  }
+
+  // Nothing but the usable calibrants has any effect, and only `screen` rejects one.
+  spec screened =
+    screen(injections.filter_map(each => point(each, method.weight)), method.calibrant_tolerance)
+  claim result.calibration == screened.calibration
+  claim marks_used(result.is_used, injections, screened.rejected)
+
+  points = usable_points(injections, method.weight)
+  Screening { calibration, rejected } = screen(points, method.calibrant_tolerance)
+  is_used = mark_used(injections, rejected)
+
+  spec used = used_of(injections, is_used)
+  proof used_are_remaining(injections, is_used, points, rejected, method.weight)
+  proof points_match(points, injections, method.weight)
+  proof points_match(remaining(points, rejected), used, method.weight)
+  prove if calibration is :fitted(line) { line.has_range_of(used) }
+  Calibrated { calibration, is_used }
+}
+
+fn mark_used(injections: [Injection], rejected: [Size]) -> List<Bool> {
+  claim result.size == injections.size and marks_used(result, injections, rejected)
 
   var is_used = List<Bool>(), position = 0
-  for injection in injections {
-    is_point = point(injection, method.weight) is not none
+  for at, injection in injections {
+    invariant is_used.size == at and position == usable_count(injections[..at])
+    invariant marks_used(is_used, injections[..at], rejected)
+
+    is_point = point(injection, :equal) is not none
     is_used.push(is_point and not rejected.has(position))
     if is_point { position += 1 }
   }
 
-  Calibrated { calibration, is_used }
+  is_used
+}
+
+fn usable_points(injections: [Injection], weight: Weight) -> List<Point> {
+  claim result == injections.filter_map(each => point(each, weight))
+  claim are_points_of(result, injections, weight)
+
+  var points = List<Point>()
+  for at, injection in injections {
+    invariant points == injections[..at].filter_map(each => point(each, weight))
+    invariant are_points_of(points, injections[..at], weight)
+
+    if point(injection, weight) is some(usable) { points.push(usable) }
+  }
+
+  points
+}
+
+// Whether there's a point for each usable calibrant, in the same order.
+pub spec fn are_points_of(points: [Point], injections: [Injection], weight: Weight) -> Bool {
+  opaque
+  last = injections.last() else return points.size == 0
+  earlier = injections[..injections.size - 1]
+  if not is_usable(last) { return are_points_of(points, earlier, weight) }
+  points.last() is some(last_point)
+    and calibration.is_point_of(last_point, last, weight)
+    and are_points_of(points[..points.size - 1], earlier, weight)
+}
+
+proof fn points_match(points: [Point], injections: [Injection], weight: Weight) {
+  require are_points_of(points, injections, weight)
+  decreases injections.size
+  claim exact_points(points) == points_of(injections, weight)
+  claim points.size == usable_count(injections)
+  claim every each in points { calibration.is_calibrated_at(injections, each.known) }
+  claim every injection in injections {
+    if is_usable(injection) {
+      any each in points { injection.role == :calibrant(each.known) }
+    }
+  }
+
+  if injections.last() is some(last) {
+    count = if is_usable(last) { points.size - 1 } else { points.size }
+    points_match(points[..count], injections[..injections.size - 1], weight)
+  }
+}
+
+proof fn used_are_remaining(
+  injections: [Injection],
+  is_used: [Bool],
+  points: [Point],
+  rejected: [Int],
+  weight: Weight,
+) {
+  require are_points_of(points, injections, weight), marks_used(is_used, injections, rejected)
+  claim are_points_of(remaining(points, rejected), used_of(injections, is_used), weight)
+
+  if injections.last() is some(last) {
+    earlier = injections[..injections.size - 1]
+    count = if is_usable(last) { points.size - 1 } else { points.size }
+    points_match(points[..count], earlier, weight)
+    used_are_remaining(earlier, is_used, points[..count], rejected, weight)
+  }
 }

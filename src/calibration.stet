@@ -19,7 +19,7 @@ pub type Line {
 pub type FitProblem = too_few_levels | not_rising | too_many_rejected | too_few_levels_remain
 pub type Calibration = fitted(Line) | unfit(FitProblem)
 
-// Whether an injection is a calibrant that belongs in the line and the range.
+// Whether an injection is a calibrant that belongs in the line and the range, unless it's rejected.
 pub spec fn is_usable(injection: Injection) -> Bool {
   injection.role is :calibrant(some(known))
     and injection.standard_area.top() > 0
@@ -48,14 +48,17 @@ spec fn exact_ratio(injection: Injection) -> Rational {
   }
 }
 
+pub spec fn is_point_of(usable: Point, injection: Injection, weight: Weight) -> Bool {
+  is_usable(injection)
+    and injection.role == :calibrant(usable.known)
+    and rational.of(usable.ratio) == exact_ratio(injection)
+    and rational.of(usable.weight) == weight.exactly_at(rational.of(usable.known))
+}
+
 // Returns what an injection adds to the fit, which is none unless it's a usable calibrant.
 pub fn point(injection: Injection, weight: Weight) -> Point? {
   claim (result is not none) == is_usable(injection)
-  claim if result is some(used) {
-    injection.role == :calibrant(used.known)
-      and rational.of(used.ratio) == exact_ratio(injection)
-      and rational.of(used.weight) == weight.exactly_at(rational.of(used.known))
-  }
+  claim if result is some(usable) { is_point_of(usable, injection, weight) }
 
   :calibrant(some(known)) = injection.role else return none
 

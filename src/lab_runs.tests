@@ -116,27 +116,31 @@ test "the runs with bad calibrants reach every way for rejection to end" with sc
   })
 }
 
-// Each row's number and status, for every compound in turn.
-fn results_of(run: [Vial]) -> List<List<Text>> {
-  csv.rows(expect_as_modeled(run, Amount { units: 15 }), ',')[1..].map(row => copy row[5..7])
+// Each row's number, any deviation and status, for every compound in turn.
+fn results_of(run: [Vial], fitting: Fitting) -> List<List<Text>> {
+  report = expect_as_modeled(run, Amount { units: 15 }, fitting)
+  csv.rows(report, ',')[1..].map(row => copy row[5..row.size - 1])
 }
 
 test "a blank, whatever its areas, changes no other vial's number or status" (
   seed: u64,
   area: u32,
   standard: u32,
+  fitting: Fitting,
 ) with scenarios {
   scenarios.run(main.main, autostart: false, () => {
     var rng = random.new(seed)
     var run = draw_run(edit rng)
-    without_blank = results_of(run)
+    without_blank = results_of(run, fitting)
 
     at = rng.between(0, run.size)
     peak = Peak { area: Amount { units: area }, known: Amount { units: 0 } }
     peaks = List.filled(run[0].peaks.size, peak)
     run.insert(at, Vial { kind: :calibrant, standard: Amount { units: standard }, peaks })
-    others =
-      results_of(run).chunks(run.size).list().flat_map(rows => copy rows[..at] + rows[at + 1..])
+    others = results_of(run, fitting)
+      .chunks(run.size)
+      .list()
+      .flat_map(rows => copy rows[..at] + rows[at + 1..])
     expect others == without_blank
   })
 }

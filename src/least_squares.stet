@@ -84,18 +84,17 @@ pub fn solve(points: [Point]) -> (Fraction, Fraction)? {
   (slope, intercept)
 }
 
-// Returns the best line's error, or none unless the points have two concentrations.
-pub fn least_error(points: [Point]) -> Fraction? {
+// Returns the best line's error.
+pub fn least_error(points: [Point]) -> Fraction {
   spec exact = exact_points(points)
-  claim (result is not none) == has_two_levels(exact)
-  claim if result is some(error) { rational.of(error) == least_error_of(exact) }
-  claim if result is some(error) { is_least_error(exact, rational.of(error)) }
+  proved require has_two_levels(exact)
+  claim rational.of(result) == least_error_of(exact)
+  claim is_least_error(exact, rational.of(result))
 
   sums = add_up(points)
   spread = moment(sums.weight, sums.xx, sums.x, sums.x)
   prove rational.of(spread) == spread_of(exact)
   proof spread_shows_two_levels(exact)
-  if not spread.is_positive() { return none }
 
   rise = moment(sums.weight, sums.xy, sums.x, sums.y)
   ratio_spread = moment(sums.weight, sums.yy, sums.y, sums.y)

@@ -133,7 +133,9 @@ fn main() -> u8 {
   claim before print_report(compounds, _, _) { run_file.parse returned compounds }
   claim before analyze(_, tolerance, method) {
     any cli.read<Options> returned options {
-      tolerance == options.tolerance.value and method.weight == options.weight
+      tolerance == options.tolerance.value
+        and method.weight == options.weight
+        and method.calibrant_tolerance == options.calibrant_tolerance?.value
     }
   }
 

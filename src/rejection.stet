@@ -5,6 +5,8 @@ import ./fraction { Fraction }
 import ./least_squares { ExactPoint, Point, exact_points }
 import ./rational { Rational }
 
+part rejection_proof
+
 // `rejected` has positions among the points, in the order that they were rejected.
 pub data Screening { calibration: Calibration, rejected: List<Size> }
 
@@ -42,6 +44,7 @@ pub spec fn is_outcome(
   usable_count: Int,
   tolerance_percent: Fraction?,
 ) -> Bool {
+  opaque
   percent = tolerance_percent else return used.size == usable_count and is_fit_of(calibration, used)
   if 4 * (usable_count - used.size) > usable_count {
     return calibration == :unfit(:too_many_rejected)
@@ -110,6 +113,7 @@ pub fn screen(points: [Point], tolerance_percent: Fraction?) -> Screening {
   spec used = remaining(points, result.rejected)
   claim is_outcome(result.calibration, exact_points(used), points.size, tolerance_percent)
   claim if result.calibration is :fitted(line) { is_range_of(used, line.low, line.high) }
+  claim if tolerance_percent is none { result.rejected.size == 0 }
   claim every turn, position in result.rejected {
     tolerance_percent is some(percent)
       and is_next_to_reject(points, result.rejected[..turn], position, percent)
@@ -152,6 +156,7 @@ fn next_step(points: [Point], rejected: [Size], percent: Fraction) -> Step {
 // Of the remaining points that are outside the tolerance, returns the one whose removal leaves the
 // least error. It needn't be the furthest out, since a bad point pulls the line off good ones.
 fn worst(points: [Point], rejected: [Size], line: Line, percent: Fraction) -> Size? {
+  proved require has_three_levels(exact_points(remaining(points, rejected)))
   claim if result is some(position) { is_worst(points, rejected, position, line, percent) }
   claim if result is none {
     every point in exact_points(remaining(points, rejected)) { is_inside(point, line, percent) }
@@ -175,8 +180,8 @@ fn worst(points: [Point], rejected: [Size], line: Line, percent: Fraction) -> Si
 
     if rejected.has(at) or reads_inside(each, line, percent) { continue }
 
+    proof two_levels_are_left(points, rejected, at)
     error = least_squares.least_error(without(points, rejected + [at]))
-      else panic("removing one point from three levels leaves two")
     if chosen is none or error.is_below(least) { (chosen, least) = (at, error) }
   }
 
@@ -189,20 +194,6 @@ fn reads_inside(point: Point, line: Line, percent: Fraction) -> Bool {
   value = line.concentration(point.ratio)
   proof inside_is_within(point, line, value, percent)
   controls.is_close(value, point.known, percent)
-}
-
-proof fn inside_is_within(point: Point, line: Line, value: Fraction, percent: Fraction) {
-  require rational.of(value) == line.reading(point.exact().y)
-  claim is_inside(point.exact(), line, percent) == controls.is_within(value, point.known, percent)
-}
-
-proof fn rest_are_inside(points: [Point], rejected: [Int], line: Line, percent: Fraction) {
-  require every at in 0..points.size { not is_candidate(points, rejected, at, line, percent) }
-  claim every point in remaining(points, rejected) { is_inside(point.exact(), line, percent) }
-
-  if points.size > 0 {
-    rest_are_inside(points[..points.size - 1], rejected, line, percent)
-  }
 }
 
 fn without(points: [Point], rejected: [Size]) -> List<Point> {
