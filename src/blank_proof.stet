@@ -44,7 +44,6 @@ pub proof fn blank_changes_no_result(
     is_passed_control(run, without, each) == is_passed_control(longer, with_blank, moved(each, at))
   } by {
     prove is_same_vial(run[each], longer[moved(each, at)])
-    prove measure(run[each], shared) == measure(longer[moved(each, at)], shared)
   }
 
   prove is_same_vial(run[other], longer[moved(other, at)])
@@ -65,7 +64,6 @@ proof fn blank_changes_no_calibrant(
 
   blank_adds_no_point(run, longer, at, run.size, method)
   blank_adds_no_point(run, longer, at, other, method)
-  prove is_usable(longer[moved(other, at)]) == is_usable(run[other])
 }
 
 proof fn blank_adds_no_point(

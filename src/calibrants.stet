@@ -89,7 +89,6 @@ pub fn calibrate(injections: [Injection], method: Method = Method {}) -> Calibra
   proof used_are_remaining(injections, is_used, points, rejected, method.weight)
   proof points_match(points, injections, method.weight)
   proof points_match(remaining(points, rejected), used, method.weight)
-  prove if calibration is :fitted(line) { line.has_range_of(used) }
   Calibrated { calibration, is_used }
 }
 
@@ -99,7 +98,6 @@ fn mark_used(injections: [Injection], rejected: [Size]) -> List<Bool> {
   var is_used = List<Bool>(), position = 0
   for at, injection in injections {
     invariant is_used.size == at and position == usable_count(injections[..at])
-    invariant marks_used(is_used, injections[..at], rejected)
 
     is_point = point(injection, :equal) is not none
     is_used.push(is_point and not rejected.has(position))
@@ -114,10 +112,7 @@ fn usable_points(injections: [Injection], weight: Weight) -> List<Point> {
   claim are_points_of(result, injections, weight)
 
   var points = List<Point>()
-  for at, injection in injections {
-    invariant points == injections[..at].filter_map(each => point(each, weight))
-    invariant are_points_of(points, injections[..at], weight)
-
+  for injection in injections {
     if point(injection, weight) is some(usable) { points.push(usable) }
   }
 

@@ -152,9 +152,6 @@ proof fn term_is_scaled(
   require a.is_worth(a_top, a_bottom), b.is_worth(b_top, b_bottom)
   claim a.times(b).is_worth(a_top * b_top, a_bottom * b_bottom)
   claim total.plus(a.times(b)).is_worth(total_top + a_top * b_top, a_bottom * b_bottom)
-
-  rational.product_is_worth(a, b, a_top, a_bottom, b_top, b_bottom)
-  rational.sum_is_worth(total, a.times(b), total_top, a_top * b_top, a_bottom * b_bottom)
 }
 
 // The denominator of a moment, if `unit` is that of the points.
@@ -175,8 +172,6 @@ proof fn moment_is_scaled(
   require a.is_worth(a_top, unit * unit), b.is_worth(b_top, unit * unit)
   claim moment_of(weight, ab, a, b).is_worth(weight_top * ab_top - a_top * b_top, moment_unit(unit))
 
-  rational.product_is_worth(weight, ab, weight_top, unit, ab_top, unit * unit * unit)
-  rational.product_is_worth(a, b, a_top, unit * unit, b_top, unit * unit)
   rational.sum_is_worth(
     weight.times(ab),
     a.times(b),
@@ -296,6 +291,8 @@ proof fn formulas_solve(
     slope.top * sums.x,
     bottom,
   )
+
+  // Dividing that by the total weight gives the intercept.
   top = sums.y * slope.bottom - slope.top * sums.x
   rational.quotient_is_worth(
     totals.y.minus(slope.times(totals.x)),
@@ -455,7 +452,6 @@ proof fn least_error_is_scaled(points: [ExactPoint], wholes: [WholePoint], unit:
 
   (divisor, divisor_top) = (weight.times(spread), sums.weight * sums.spread())
   rational.product_is_worth(weight, spread, sums.weight, unit, sums.spread(), bottom)
-  rational.expands(divisor, divisor_top, unit * bottom, unit * unit * unit)
   rational.quotient_is_worth(
     all.minus(explained),
     divisor,
@@ -481,7 +477,6 @@ proof fn errors_match(
 
   (a_bottom, b_bottom) =
     (unit * ((a_scale * unit) * (a_scale * unit)), b_scale * (unit * unit * unit))
-  prove a_top * b_bottom == b_top * a_bottom
   rational.order_is_kept(a, b, a_top, a_bottom, b_top, b_bottom)
   rational.order_is_kept(b, a, b_top, b_bottom, a_top, a_bottom)
 }

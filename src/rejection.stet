@@ -122,6 +122,7 @@ pub fn screen(points: [Point], tolerance_percent: Fraction?) -> Screening {
   percent = tolerance_percent else return Screening { calibration: fit(points), rejected: [] }
   var rejected = List<Size>()
   loop {
+    // Each rejection was right when it was made, and none is taken back.
     invariant every turn, position in rejected {
       is_next_to_reject(points, rejected[..turn], position, percent)
     }
@@ -201,8 +202,6 @@ fn without(points: [Point], rejected: [Size]) -> List<Point> {
 
   var rest = List<Point>()
   for at, each in points {
-    invariant rest == remaining(points[..at], rejected)
-
     if not rejected.has(at) { rest.push(each) }
   }
 
