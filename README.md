@@ -5,6 +5,7 @@ Turns chromatography peak areas into concentrations. It withholds any result tha
     stet build -o tmp/quantify
     tmp/quantify examples/run.csv --tolerance 15
     tmp/quantify examples/run.csv --tolerance 15 --csv > tmp/results.csv
+    tmp/quantify examples/run.csv --tolerance 15 --weight '1/x^2' --calibrant-tolerance 15
 
 `--tolerance` is how far a control may read from its known concentration, in percent. For standard input, give `-` as the file.
 
@@ -27,7 +28,7 @@ It's a CSV file with one row for each vial, in run order, like [examples/run.csv
 - A calibrant whose known concentration is 0 is a blank. It's `left out` of that compound's line and range.
 
 ## The report
-For each compound, one line is fitted to the calibrants' area ratios, by unweighted least squares. With `--tolerance 15`, the file above gives:
+For each compound, one line is fitted to the calibrants' area ratios, by least squares. With `--tolerance 15`, the file above gives:
 
     control tolerance: 15%
 
@@ -42,7 +43,7 @@ For each compound, one line is fitted to the calibrants' area ratios, by unweigh
        8  QC 2      control       25        24.7109  pass
        9  Cola      sample                           invalid   no internal standard peak; no control after it
 
-A sample is `valid`, `too low`, `too high` or `invalid`, and only a valid one has a number. The arithmetic is exact, and a reading that's exactly at the tolerance or at an end of the range is inside it. `--csv` prints the same rows for other programs, without the tolerance or the calibration. [NOTES.md](NOTES.md) has the finer rules.
+A sample is `valid`, `too low`, `too high` or `invalid`, and only a valid one has a number. The arithmetic is exact, and a reading that's exactly at the tolerance or at an end of the range is inside it. `--csv` prints the same rows for other programs, without the settings or the calibration. [NOTES.md](NOTES.md) has the finer rules.
 
 | Exit code | Meaning |
 |-|-|
@@ -54,11 +55,31 @@ A sample is `valid`, `too low`, `too high` or `invalid`, and only a valid one ha
 
 **The exit code speaks only of samples.** A run with no samples exits with 0 even if its controls or its calibration fail, so a script that checks an instrument has to read the controls' statuses.
 
+## Weighting the fit
+`--weight` is `none` (the default), `1/x` or `1/x^2`, where x is a calibrant's known concentration. A line's error is the sum of the calibrants' squared errors in ratio, each times its weight, and the fit is the line with the least error. Over a wide range, use `1/x` or `1/x^2`, or the high calibrants swamp the fit and low controls fail. Any weight but `none` is stated above the tables.
+
+## Rejecting bad calibrants
+`--calibrant-tolerance` is how far a calibrant may read from its known concentration, in percent, and is stated above the tables. Without it, no calibrant is rejected. With it, each compound starts with its usable calibrants, which are those that aren't `left out`, and repeats these steps:
+1. If more than a quarter of them have been rejected, there's no calibration.
+2. If the rest have fewer than three concentrations, there's no calibration.
+3. The rest are fitted. If the line doesn't rise, there's no calibration.
+4. If they're all inside the tolerance, or exactly at it, this is the line.
+5. Otherwise, of those outside it, the one whose removal leaves the least error after a new fit is `rejected`. A tie goes to the earliest in the run.
+
+A rejected calibrant is never taken back, even if it reads well on the final line. The range is that of the `used` calibrants, so a rejection can narrow it.
+
+The tables and `--csv` then have a column `deviation %`, after `concentration`. For each used or rejected calibrant, it's (its reading on the final line - its known concentration) / its known concentration, in percent, to one decimal place.
+
+**A bad calibrant at an end of the range can pull the line to itself and stay `used`.** With calibrants at 1, 10, 100 and 1000 and a weight of `1/x^2`, a lowest one with twice its true area shows a deviation of only 0.7%, and all four are used. Controls near both ends of the range help to catch this.
+
 ## What's proved
 These are proved of each compound's analysis, from the areas that were read to the results before they're rounded and printed. The proofs rely on the `big` library's claims about its integers.
-- The line is the least-squares fit to the usable calibrants: no other line has a smaller sum of squared errors in their ratios. A compound has no line only if they have fewer than two concentrations, or their best line doesn't rise.
-- A calibrant is usable, and has the status `used`, exactly when it has an internal standard, a known concentration above 0 and a peak. The range runs from the lowest usable calibrant to the highest.
-- No number is below the lowest usable calibrant, which is above 0. Adding or removing a blank, whatever its areas and wherever it is in the run, changes neither the line nor any other vial's number or status.
+- The line is the best fit to the used calibrants: no other line has a smaller error under the weight. The range runs from the lowest used calibrant to the highest, so a rejected one has no part in either.
+- A calibrant is usable exactly when it has an internal standard, a known concentration above 0 and a peak. It's then `used` or `rejected`, and otherwise `left out`.
+- Without a calibrant tolerance, every usable calibrant is used. A compound has no line only if they have fewer than two concentrations, or their best line doesn't rise.
+- With one, no number is given unless every used calibrant is inside it on that same line, and they have three concentrations and are at least three quarters of the usable ones. Each rejection is the one that the five steps above call for, and a compound has no line only for the first of their reasons that's true.
+- Where there's a line, each used or rejected calibrant has the deviation that's defined above. No other vial has one.
+- No number is below the lowest usable calibrant, which is above 0. With any options, adding or removing a blank, whatever its areas and wherever it is in the run, changes neither the line nor any other vial's number or status.
 - A control passes exactly when it reads within the tolerance.
 - A sample is `valid`, and gets a number, exactly when it reads inside the range and the nearest controls before and after it both pass. A failed control makes the samples on both sides `invalid`.
 - Between passing controls, a sample is `too high` exactly when it reads above the range, and `too low` exactly when it reads below it or has no peak. With no internal standard or no line, it's `invalid` whatever its area.
@@ -68,15 +89,17 @@ These are proved of each compound's analysis, from the areas that were read to t
 
 These are proved of the command:
 - No report is printed unless the file was accepted. A file that can't be read, or is refused, gives exit code 2.
-- Unless writing fails, every compound of an accepted file is analyzed, with the tolerance that was read from the options. The exit code is then 1 if any sample has no number, and 0 otherwise.
-- Without `--csv`, the tolerance line is made once, from the same value that every control is judged by. With `--csv`, it isn't made. Its digits, and that it's printed first, are only tested.
+- Unless writing fails, every compound of an accepted file is analyzed, with the tolerances and the weight that were read from the options. The exit code is then 1 if any sample has no number, and 0 otherwise.
+- Without `--csv`, the lines above the tables are made once, from the same tolerances and weight that every compound is analyzed with. With `--csv`, they aren't made. Their words and digits, and that they're printed first, are only tested.
 - If writing the report fails, the exit code is 3, unless a closed pipe has already ended the command.
 
 These are only tested:
 - Reading the options and the file, including which files are refused, that no row is lost, and the value of each number.
-- Rounding and printing, including that each result is printed, the words for each status and cause, and the name and line that are shown for a failed control.
+- Rounding and printing, including that each result and deviation is printed, the words for each status and cause, and the name and line that are shown for a failed control.
 - The exit codes for bad options and for a closed pipe.
 
-The tests compare both kinds of report with a separate model, to the last digit and cause, on generated runs with up to three compounds and long decimal numbers. That rounding keeps a number inside the range is checked each time one is printed.
+The tests compare both kinds of report with a separate model, to the last digit and cause, on generated runs with up to three compounds, long decimal numbers, each weight and bad calibrants. That rounding keeps a number inside the range is checked each time one is printed.
 
 A run of 20,000 vials, 10 calibrants and 5 compounds takes about a second. There's no limit on calibrants or digits, but exact numbers grow with the count of calibrants, so 1,000 calibrants and 1,000 other vials take about 7 seconds for each compound, and with 10,000 other vials they need 1 GB of memory. Extreme numbers are slow too: one of 20,000 digits can take a few seconds, and 160 calibrants and 160 controls with exponents of 999 take about a minute.
+
+With both options, 200 compounds by 425 vials, with 16 calibrants of which two are bad, take about 2 seconds, or 13 if every number has 17 digits. Each rejection fits the line again for every calibrant that's outside the tolerance, so a compound whose calibrants are all outside it takes 3 seconds with 100 of them, and 30 with 200.
