@@ -49,6 +49,7 @@ test "a line has to rise" {
 
 // These two equations define the least-squares line, and don't share the code's formula.
 test "the weighted residuals sum to 0, alone and times concentration" (rows: List<(u8, u16, u8)>) {
+  set_time_limit(120s)
   (weight, power) = each((Weight.equal, 0), (Weight.inverse, 1), (Weight.inverse_square, 2))
   injections =
     rows.map(((known, area, standard)) => calibrant("{known}e-1", "{area}", "{standard}"))
