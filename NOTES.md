@@ -1,10 +1,10 @@
 # Notes
 
 ## Open questions
-- Should a bad value be refused even when a later one replaces it, as in `--weight 1/y --weight 1/x`? For now only the last value of `--weight` or `--calibrant-tolerance` is read, as with `--tolerance`, so that's accepted.
+- Should excluding a control withhold the samples beside it? The ticket doesn't mention controls, but says that the run is quantified without an excluded vial. So for now those samples are judged by the next control on that side, as if the row had been deleted, and excluding a control that would have failed can make them valid.
 
 ## Rules that must always hold
-1. A sample gets a number only if the nearest control before it and the nearest control after it both pass for that compound.
+1. A sample gets a number only if the nearest control before it and the nearest control after it both pass for that compound. An excluded vial isn't a control (rule 16).
 2. No number is ever given outside the range of the calibrants that made the line. Such a result is marked too high or too low.
 3. A vial with no internal standard peak gets no number, passes as no control and has no part in the line.
 4. A control passes exactly when it reads within the analyst's tolerance, however far outside the range that is.
@@ -17,6 +17,9 @@
 11. With a calibrant tolerance, no concentration is given unless every used calibrant is inside it on that same line, and they have three concentrations and are at least three quarters of the usable ones.
 12. A rejected calibrant has no part in the line or the range.
 13. The line is the best fit to the used calibrants, under the weight that was asked for and that the report states.
+14. An excluded vial never gets a number, and changing its areas to other numbers changes nothing in the report.
+15. Every excluded vial is listed for every compound, with its reason as its only cause.
+16. The run is quantified without its excluded vials, so in the rules above they aren't calibrants, controls or samples. Every other vial has the number and status that it would have if their rows were deleted.
 
 ## Other rules
 - All of a compound's calibrants make one line, wherever they are in the run. Calibrants need no controls around them, and don't count as controls.
@@ -35,11 +38,12 @@
 - A control's reading is shown if it's inside the range, even if the control fails. Outside the range, its cause says too high or too low, even if it passes.
 - Decisions use the exact value. It's printed to six significant digits, with a tie going to the even digit and no trailing zeros, or to more digits if six would round it out of the range.
 - A control's reading gets no more digits for being close to the tolerance. At 10%, a control of 5 that reads 5.5000001 is shown as 5.5 and fails.
-- Without `--csv`, the report begins with a line such as `control tolerance: 7.5%`, then `calibrant tolerance: 15%` if that's given, then `weight: 1/x` unless it's `none`, and then an empty line. A tolerance is written as a known concentration is, with all its digits, no exponent and no trailing zeros. If an option is given twice, the last one counts and is shown.
+- Without `--csv`, the report begins with a line such as `control tolerance: 7.5%`, then `calibrant tolerance: 15%` if that's given, then `weight: 1/x` unless it's `none`, and then an empty line. A tolerance is written as a known concentration is, with all its digits, no exponent and no trailing zeros. If an option is given twice, only its last value is read and shown, so `--weight 1/y --weight 1/x` is accepted.
 - The exit code speaks only of samples, so a run with none exits with 0 even if its controls or its calibration fail.
 - A number in the file is 0 or more, has no sign (not even as -0), has a decimal point and not a comma, and may have an exponent from -999 to 999. There's no limit on its digits, or on the count of calibrants.
 - The file is UTF-8. Columns may be in any order, headings and types in any case, and spaces around a cell are ignored. So are empty columns with no heading, and rows of nothing but commas and spaces, even above the headings. Any other column is refused, and so is any other row with more or fewer cells than the headings.
-- A file is refused if it has no vials, if a sample has a known concentration, or if a control's is 0.
+- A file is refused if it has no vials, if a sample has a known concentration, or if a control's is 0. An excluded vial counts for all three, so a file whose vials are all excluded is accepted.
 - A file is refused if a cell has both a line break and a comma, since two stray quotes would otherwise hide the rows between them.
+- A reason is printed as a vial's name is in a cause: the tables replace its control characters, and `--csv` keeps them.
 - Vials may share a name. The report tells them apart by their line in the file.
 - `--csv` output is for other programs. It has no tolerance or weight lines and no byte-order mark, and keeps control characters in names. A name that a spreadsheet would run as a formula gets a ' in front, and a negative deviation doesn't.
