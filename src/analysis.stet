@@ -148,6 +148,18 @@ pub fn analyze(
     }
   }
 
+  // An excluded vial has no number, and its reason is its only cause. No other is called excluded.
+  claim every at, injection in injections {
+    found = result.findings[at]
+    if injection.role is :excluded(exclusion) {
+      found.status == :excluded
+        and found.concentration is none
+        and found.causes == [:excluded(exclusion.reason)]
+    } else {
+      found.status != :excluded
+    }
+  }
+
   // Every cause that's given is true, and every cause that's true is given.
   claim every at, injection in injections {
     every cause: Cause {
@@ -157,6 +169,7 @@ pub fn analyze(
           finding.is_calibrant_fault(cause, injection, result.findings[at].status == :used)
         :control(known) => finding.is_control_fault(cause, reading, known, tolerance_percent)
         :sample => is_sample_fault(cause, reading, injections, result.findings, at)
+        :excluded(exclusion) => cause == :excluded(exclusion.reason)
       }
     }
   }
@@ -164,7 +177,7 @@ pub fn analyze(
   // A vial whose internal standard is missing is never taken to have told us anything.
   claim every at, injection in injections {
     if injection.standard_area.top() <= 0 {
-      result.findings[at].status is :invalid | :failed | :left_out
+      result.findings[at].status is :invalid | :failed | :left_out | :excluded
     }
   }
 
@@ -220,6 +233,7 @@ pub fn analyze(
       bracket(before[at], injections, readings, tolerance_percent),
       bracket(after[at], injections, readings, tolerance_percent),
     )
+    :excluded(exclusion) => finding.of_excluded(exclusion.reason)
   })
 
   Analysis { method, calibration, findings }
@@ -228,11 +242,11 @@ pub fn analyze(
 pub fn Analysis.withholds_a_sample(self, injections: [Injection]) -> Bool {
   require @findings.size == injections.size
   claim result == any at, injection in injections {
-    injection.role is :sample and @findings[at].concentration is none
+    injection.role.vial_type() == :sample and @findings[at].concentration is none
   }
 
   for at, injection in injections {
-    if injection.role is :sample and @findings[at].concentration is none { return true }
+    if injection.role.vial_type() == :sample and @findings[at].concentration is none { return true }
   }
 
   false

@@ -2,7 +2,14 @@
 import unicode
 
 // Each number is a column's position.
-pub data Columns { vial: Size, role: Size, standard_area: Size, compounds: List<CompoundColumns> }
+pub data Columns {
+  vial: Size,
+  role: Size,
+  standard_area: Size,
+  exclusion_reason: Size? = none,
+  compounds: List<CompoundColumns>,
+}
+
 pub data CompoundColumns { name: Text, area: Size, known: Size }
 
 pub type HeaderProblem = missing(Text) | repeated(Text) | unknown(Text) | no_compounds
@@ -11,7 +18,7 @@ pub fn HeaderProblem.message(self) -> Text {
   match self {
     :missing(heading) => "there's no column \"{heading}\""
     :repeated(heading) => "there's more than one column \"{heading}\""
-    :unknown(heading) => "unknown column \"{heading}\": expected vial, type, internal standard, NAME area or NAME known"
+    :unknown(heading) => "unknown column \"{heading}\": expected vial, type, internal standard, exclusion reason, NAME area or NAME known"
     :no_compounds => "there's no compound: each needs the columns NAME area and NAME known"
   }
 }
@@ -29,9 +36,10 @@ pub fn find(headings: [Text]) -> Columns {
   vial = position_of("vial", positions)
   role = position_of("type", positions)
   standard_area = position_of("internal standard", positions)
+  exclusion_reason = positions.get(unicode.name_key("exclusion reason"))
   var compounds = List<CompoundColumns>()
   for key, at in positions {
-    if at == vial or at == role or at == standard_area { continue }
+    if at == vial or at == role or at == standard_area or at == exclusion_reason { continue }
     heading = unicode.trim(headings[at])
     (name, _) = heading.cut_last(' ')
     if key.ends_with(" area") {
@@ -45,7 +53,7 @@ pub fn find(headings: [Text]) -> Columns {
   }
 
   if compounds.is_empty() { fail HeaderProblem.no_compounds }
-  Columns { vial, role, standard_area, compounds }
+  Columns { vial, role, standard_area, exclusion_reason, compounds }
 }
 
 fn position_of(heading: Str, positions: Map<Text, Size>) -> Size {

@@ -23,3 +23,11 @@ test "a column that's missing, repeated or unknown is refused" {
   expect find_in("{start},area,known") fails :unknown("area")
   expect find_in(start) fails :no_compounds
 }
+
+test "there may be one column of exclusion reasons" {
+  others = "vial,type,internal standard,a area,a known"
+  expect find_in(others).exclusion_reason is none
+  expect find_in(" EXCLUSION Reason ,{others}").exclusion_reason == 0
+  expect find_in("exclusion reason,{others},Exclusion Reason") fails :repeated("Exclusion Reason")
+  expect find_in("{others},exclusion") fails :unknown("exclusion")
+}

@@ -5,7 +5,8 @@ import ./fraction { Fraction }
 import ./injection { Injection }
 import ./reading { Reading, Unreadable }
 
-// The first four are for samples, the next two for controls, and the last three for calibrants.
+// The first four are for samples, the next two for controls, the next three for calibrants, and the
+// last for any vial.
 pub table Status | label: Str | is_rejection: Bool {
   valid          | "valid"    | false
   too_low        | "too low"  | true
@@ -16,6 +17,7 @@ pub table Status | label: Str | is_rejection: Bool {
   used           | "used"     | false
   left_out       | "left out" | true
   rejected       | "rejected" | true
+  excluded       | "excluded" | true
 }
 
 pub type Side = before | after
@@ -30,6 +32,7 @@ pub type Cause =
   | outside_calibrant_tolerance
   | no_control(Side)
   | control_failed(Side, position: Size)
+  | excluded(reason: Text)
 
 pub type Finding {
   pub readonly status: Status,
@@ -139,6 +142,10 @@ pub fn of_sample(reading: Reading, before: Bracket, after: Bracket) -> Finding {
   Finding { status, concentration: number_of(reading), causes }
 }
 
+pub fn of_excluded(reason: Str) -> Finding {
+  Finding { status: :excluded, concentration: none, causes: [:excluded(reason)] }
+}
+
 // "Too low" is a result that people act on, so it needs passing controls just as a number does.
 pub spec fn is_sample_status(status: Status, reading: Reading, is_bracketed: Bool) -> Bool {
   match status {
@@ -146,7 +153,7 @@ pub spec fn is_sample_status(status: Status, reading: Reading, is_bracketed: Boo
     :too_low => is_bracketed and reading is :too_low(_) | :unreadable(:no_peak)
     :too_high => is_bracketed and reading is :too_high(_)
     :invalid => not is_bracketed or reading is :unreadable(:no_standard) | :unreadable(:no_line(_))
-    :passed | :failed | :used | :left_out | :rejected => false
+    :passed | :failed | :used | :left_out | :rejected | :excluded => false
   }
 }
 

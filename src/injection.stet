@@ -1,7 +1,34 @@
 import ./fraction { Fraction }
 
-// A calibrant or a control holds the compound's known concentration, if the file gives it.
-pub type Role = calibrant(known: Fraction?) | control(known: Fraction?) | sample
+pub type VialType = calibrant | control | sample
+
+// A vial's part in the run. A calibrant or a control holds the compound's known concentration, if
+// the file gives it.
+pub type Role =
+  | calibrant(known: Fraction?)
+  | control(known: Fraction?)
+  | sample
+  | excluded(Exclusion)
+
+// An excluded vial has no part in the run, so this is kept only for the report and the exit code.
+pub data Exclusion { vial_type: VialType, known: Fraction?, reason: Text }
+
+pub fn Role.vial_type(self) -> VialType {
+  match self {
+    :calibrant(_) => :calibrant
+    :control(_) => :control
+    :sample => :sample
+    :excluded(exclusion) => exclusion.vial_type
+  }
+}
+
+pub fn Role.known(self) -> Fraction? {
+  match self {
+    :calibrant(known) | :control(known) => known
+    :sample => none
+    :excluded(exclusion) => exclusion.known
+  }
+}
 
 // What one vial showed for one compound. A missing peak has an area of 0.
 pub data Injection {

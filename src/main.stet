@@ -20,6 +20,10 @@ const output_lost: u8 = 3
 // are "vial", "type" (calibrant, control or sample) and "internal standard", and for each compound,
 // "NAME area" and "NAME known". Exits with 1 if any sample's result is withheld.
 //
+// Any text in the optional column "exclusion reason" excludes that row's vial. It's listed with its
+// reason, and the run is quantified without it. An excluded sample's result is withheld, and the
+// samples beside an excluded control are judged by the next control on that side.
+//
 // --weight multiplies each calibrant's squared error in the fit, where x is its known
 // concentration. 1/x and 1/x^2 keep the high calibrants from swamping the low ones.
 //

@@ -75,17 +75,11 @@ fn rows(compound: Compound, analysis: Analysis) -> List<List<Text>> {
   var cells = List<List<Text>>()
   for at, injection in compound.injections {
     found = analysis.findings[at]
-    (vial_type, known) = match injection.role {
-      :calibrant(known) => ("calibrant", known)
-      :control(known) => ("control", known)
-      :sample => ("sample", none)
-    }
-
     var row: List<Text> = [
       "{injection.line_number}",
       injection.vial,
-      vial_type,
-      known.map(level => numbers.exact_text(level)) else "",
+      injection.role.vial_type().name,
+      injection.role.known().map(level => numbers.exact_text(level)) else "",
       concentration_text(found, analysis.calibration),
       found.status.label,
       found.causes.map(cause => cause_text(cause, compound.injections)).join("; "),
@@ -143,5 +137,6 @@ fn cause_text(cause: Cause, injections: [Injection]) -> Text {
     :no_control(side) => "no control {side.name} it"
     :control_failed(side, at) =>
       "control {side.name} it failed ({injections[at].vial}, line {injections[at].line_number})"
+    :excluded(reason) => "excluded by the analyst ({reason})"
   }
 }

@@ -3,15 +3,13 @@ import csv
 import unicode
 import ./columns { Columns, HeaderProblem }
 import ./fraction { Fraction }
-import ./injection { Injection, Role }
+import ./injection { Exclusion, Injection, Role, VialType }
 import ./numbers
 
 // Every compound has one injection for each vial.
 pub data Compound { name: Text, injections: List<Injection> }
 
 pub data BadFile { message: Text }
-
-type VialType = calibrant | control | sample
 
 pub fn parse(contents: [u8]) -> List<Compound> {
   text = contents.utf8() else fail BadFile { message: "the file isn't UTF-8 text" }
@@ -76,11 +74,17 @@ fn Row.add_to(self, edit compounds: List<Compound>, layout: Columns) {
   vial_type = VialType.from_name(@cell(layout.role).lower_ascii())
     else fail @bad_cell(layout.role, "expected calibrant, control or sample")
   standard_area = @area(layout.standard_area)
+  reason = if layout.exclusion_reason is some(column) { @cell(column) } else { "" }
   for at, compound in layout.compounds {
+    var role = @role(vial_type, compound.known)
+    if not reason.is_empty() {
+      role = :excluded(Exclusion { vial_type, known: role.known(), reason })
+    }
+
     compounds[at].injections.push(Injection {
       line_number: @line_number,
       vial: @cell(layout.vial),
-      role: @role(vial_type, compound.known),
+      role,
       area: @area(compound.area),
       standard_area,
     })

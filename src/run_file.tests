@@ -7,6 +7,7 @@ fn describe(injection: Injection) -> Text {
     :calibrant(known) => "calibrant of {known.map(each => numbers.text(each)) else "?"}"
     :control(known) => "control of {known.map(each => numbers.text(each)) else "?"}"
     :sample => "sample"
+    :excluded(exclusion) => "excluded {exclusion.vial_type.name} ({exclusion.reason})"
   }
 
   areas = "{numbers.text(injection.area)}/{numbers.text(injection.standard_area)}"
@@ -128,4 +129,31 @@ test "spaces around a cell are ignored, even if it's in quotes" {
   lines = rows.map(row => row.map(cell => "{before}\"{cell}\"{after}").join(","))
   compounds = parse(each("", "\u{feff}") + lines.join(each("\n", "\r\n")))
   expect compounds[0].injections.map(describe) == ["2 Well,  north control of 5 1/2"]
+}
+
+test "any text is a reason to exclude a vial, for every compound, and spaces aren't" {
+  reason = each("cracked  cap", "no", "0", "-")
+  vials = "S,sample,2,1,,\u{a0}{reason}\t,1,\nT,sample,2,1,, \u{a0},1,"
+  compounds = parse("{header},exclusion reason,b area,b known\n{vials}")
+  expect compounds[each(0, 1)].injections.map(describe)
+    == ["2 S excluded sample ({reason}) 1/2", "3 T sample 1/2"]
+}
+
+test "an excluded vial's cells are checked as any others are" {
+  row = each(
+    "Q,qc,1,1,1",
+    "S,sample,n.d.,1,",
+    "S,sample,1,-1,",
+    "C,calibrant,1,1,x",
+    "S,sample,1,1,5",
+    "Q,control,1,1,0",
+  )
+  message = refusal("{header},exclusion reason\n{row},leak")
+  expect message.starts_with("line 2: ") and message == refusal("{header}\n{row}")
+}
+
+test "ditto marks for a reason can't hide the control between them" {
+  vials = "S,sample,1,1,,leak\nT,sample,1,1,,\"\nQ,control,1,9,5,\nU,sample,1,1,,\""
+  expect refusal("{header},exclusion reason\n{vials}")
+    == "line 3: a quote isn't closed on its line, and would hide the rows after it"
 }
