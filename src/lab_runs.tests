@@ -145,7 +145,51 @@ test "a blank, whatever its areas, changes no other vial's number or status" (
   })
 }
 
-// Without this, a change to the drawing could leave the test above with only invalid samples.
+// Excludes about a fifth of the vials, each for a reason of its own.
+fn draw_run_with_exclusions(edit rng: Rng) -> List<Vial> {
+  var run = if rng.chance(0.5) { draw_run(edit rng) } else { draw_spoiled_run(edit rng) }
+  for at in 0..run.size {
+    if rng.chance(0.2) { run[at].reason = "leak {at}" }
+  }
+
+  run
+}
+
+test "an excluded vial's areas change nothing in the report" (
+  seed: u64,
+  area: u32,
+  standard: u32,
+  fitting: Fitting,
+) with scenarios {
+  scenarios.run(main.main, autostart: false, () => {
+    var rng = random.new(seed)
+    var run = draw_run_with_exclusions(edit rng)
+    report = expect_as_modeled(run, Amount { units: 15 }, fitting)
+
+    for edit vial in run {
+      if vial.reason is none { continue }
+      vial.standard.units = standard
+      for edit peak in vial.peaks { peak.area.units = area }
+    }
+
+    expect expect_as_modeled(run, Amount { units: 15 }, fitting) == report
+  })
+}
+
+test "the other vials read as if the excluded rows were deleted" (seed: u64, fitting: Fitting)
+    with scenarios {
+  scenarios.run(main.main, autostart: false, () => {
+    var rng = random.new(seed)
+    run = draw_run_with_exclusions(edit rng)
+    others = results_of(run, fitting).filter(cells => not cells.has("excluded"))
+
+    // A file with no vials would be refused.
+    kept = run.filter(vial => vial.reason is none)
+    expect if kept.is_empty() { others.is_empty() } else { others == results_of(kept, fitting) }
+  })
+}
+
+// Without this, a change to the drawing could leave the tests above with only invalid samples.
 test "the drawn runs reach every status and cause" with scenarios {
   scenarios.run(main.main, autostart: false, () => {
     var seen = Set<Text>()

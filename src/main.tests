@@ -904,3 +904,17 @@ test "odd characters in a reason are printed as they are in a failed control's n
     expect in_brackets.size == 3 and in_brackets[1] == "{in_brackets[2]}, line 4"
   })
 }
+
+test "a file whose vials are all excluded is reported, and only a sample makes it exit with 1"
+    with scenarios {
+  (vial_type, exit_code) = each(("calibrant", 0), ("control", 0), ("sample", 1))
+  input = "exclusion reason,vial,type,internal standard,a area,a known\nleak,V,{vial_type},,,"
+  stdout = """
+    compound,line,vial,type,known,concentration,status,cause
+    a,2,V,{vial_type},,,excluded,excluded by the analyst (leak)
+
+    """
+  with_tool(() => {
+    expect run_command("- -t 10 --csv", input: input) == CommandResult { exit_code, stdout }
+  })
+}

@@ -6,12 +6,12 @@ import ./model_numbers { Amount, Quotient, sum, whole }
 
 pub type Kind = calibrant | control | sample
 
-// A vial has a peak for each compound.
-pub data Vial { kind: Kind, standard: Amount, peaks: List<Peak> }
+// A vial has a peak for each compound. It's excluded if it has a reason.
+pub data Vial { kind: Kind, standard: Amount, peaks: List<Peak>, reason: Text? = none }
 pub data Peak { area: Amount, known: Amount? = none }
 
 // One compound's part of a vial, which is on this line of the file.
-data Row { line: Int, kind: Kind, standard: Amount, area: Amount, known: Amount? }
+data Row { line: Int, kind: Kind, standard: Amount, area: Amount, known: Amount?, reason: Text? }
 
 // A blank row follows every few vials, so that a vial's line isn't just its position.
 const vials_per_block = 4
@@ -20,7 +20,14 @@ fn rows_for(run: [Vial], compound: Int) -> List<Row> {
   List.filled_by(run.size, at => {
     Peak { area, known } = run[at].peaks[compound]
     line = 2 + at + at / vials_per_block
-    Row { line, kind: run[at].kind, standard: run[at].standard, area, known }
+    Row {
+      line,
+      kind: run[at].kind,
+      standard: run[at].standard,
+      area,
+      known,
+      reason: run[at].reason,
+    }
   })
 }
 
@@ -36,7 +43,9 @@ fn Row.reason_to_leave_out(self) -> Text? {
   if @area.units == 0 { "no peak" } else { none }
 }
 
-fn Row.is_usable(self) -> Bool { @kind == :calibrant and @reason_to_leave_out() is none }
+fn Row.is_usable(self) -> Bool {
+  @kind == :calibrant and @reason is none and @reason_to_leave_out() is none
+}
 
 type Fit = line(Line) | no_line(Text)
 data Line { slope: Quotient, intercept: Quotient, low: Amount, high: Amount }
@@ -194,6 +203,10 @@ fn control_outcome(control: Row, fitted: Fit, percent: Amount) -> Outcome {
 }
 
 fn outcome(rows: [Row], at: Int, used: [Row], fitted: Fit, percent: Amount) -> Outcome {
+  if rows[at].reason is some(reason) {
+    return Outcome { status: "excluded", causes: ["excluded by the analyst ({reason})"] }
+  }
+
   if rows[at].kind == :control { return control_outcome(rows[at], fitted, percent) }
   if rows[at].kind == :calibrant {
     if used.has(rows[at]) { return Outcome { status: "used", causes: [] } }
@@ -204,7 +217,7 @@ fn outcome(rows: [Row], at: Int, used: [Row], fitted: Fit, percent: Amount) -> O
 
   var faults = List<Text>()
   for (side, outward) in [("before", rows[..at].reversed()), ("after", copy rows[at..])] {
-    if outward.first_where(row => row.kind == :control) is some(control) {
+    if outward.first_where(row => row.kind == :control and row.reason is none) is some(control) {
       if control_outcome(control, fitted, percent).status == "fail" {
         faults.push("control {side} it failed ({control.name()}, line {control.line})")
       }
@@ -239,10 +252,13 @@ fn file_for(run: [Vial]) -> Text {
   compounds = List.filled_by(run[0].peaks.size, at => at)
   areas = compounds.map(at => "c{at} area").join(",")
   knowns = compounds.reversed().map(at => "c{at} known").join(",")
-  var file = "type,{areas},internal standard,{knowns},vial\n"
+  has_reasons = run.any(vial => vial.reason is not none)
+  reasons = if has_reasons { "exclusion reason," } else { "" }
+  var file = "type,{areas},{reasons}internal standard,{knowns},vial\n"
   for at, row in rows_for(run, 0) {
     var cells: List<Text> = [row.kind.name]
     for peak in run[at].peaks { cells.push(spell_area(peak.area, row.line)) }
+    if has_reasons { cells.push(" {row.reason else ""} ") }
     cells.push(spell_area(row.standard, row.line))
     for peak in reverse run[at].peaks {
       cells.push(peak.known.map(known => spell(known, row.line + 1)) else "")
