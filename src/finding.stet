@@ -115,6 +115,7 @@ pub fn of_sample(reading: Reading, before: Bracket, after: Bracket) -> Finding {
     == (reading is :in_range(_) and before == :passed and after == :passed)
   claim if result.concentration is some(value) { reading == :in_range(value) }
   claim marks_range(result, reading)
+  claim (result.concentration is none) == (result.causes.size > 0)
   claim is_sample_status(result.status, reading, before == :passed and after == :passed)
   claim every cause: Cause {
     result.causes.has(cause) == match cause {
