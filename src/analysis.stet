@@ -7,7 +7,7 @@ import ./fraction { Fraction, at_most }
 import ./injection { Injection }
 import ./reading { Reading, is_on_line, measure }
 
-part bystander_proof
+part bystander_proof, exclusion_proof
 
 // There's one finding for each injection, in the same order.
 pub data Analysis { method: Method, calibration: Calibration, findings: List<Finding> }
