@@ -72,6 +72,10 @@ fn needs_no_escaping(cells: [Text]) -> Bool {
 }
 
 fn rows(compound: Compound, analysis: Analysis) -> List<List<Text>> {
+  // No vial is left off the report, even if it's excluded.
+  claim result.size == compound.injections.size
+  claim every at, injection in compound.injections { result[at].get(1) == injection.vial }
+
   var cells = List<List<Text>>()
   for at, injection in compound.injections {
     found = analysis.findings[at]
