@@ -26,6 +26,7 @@ It's a CSV file with one row for each vial, in run order, like [examples/run.csv
 - Each compound has two columns: `NAME area`, and `NAME known` for a calibrant's or a control's concentration. Results are in the same unit.
 - An area that's empty or 0 means that there was no peak.
 - A calibrant whose known concentration is 0 is a blank. It's `left out` of that compound's line and range.
+- One more column, `exclusion reason`, is optional. See [Excluding a spoiled vial](#excluding-a-spoiled-vial).
 
 ## The report
 For each compound, one line is fitted to the calibrants' area ratios, by least squares. With `--tolerance 15`, the file above gives:
@@ -43,7 +44,7 @@ For each compound, one line is fitted to the calibrants' area ratios, by least s
        8  QC 2      control       25        24.7109  pass
        9  Cola      sample                           invalid   no internal standard peak; no control after it
 
-A sample is `valid`, `too low`, `too high` or `invalid`, and only a valid one has a number. The arithmetic is exact, and a reading that's exactly at the tolerance or at an end of the range is inside it. `--csv` prints the same rows for other programs, without the settings or the calibration. [NOTES.md](NOTES.md) has the finer rules.
+A sample is `valid`, `too low`, `too high`, `invalid` or `excluded`, and only a valid one has a number. The arithmetic is exact, and a reading that's exactly at the tolerance or at an end of the range is inside it. `--csv` prints the same rows for other programs, without the settings or the calibration. [NOTES.md](NOTES.md) has the finer rules.
 
 | Exit code | Meaning |
 |-|-|
@@ -55,11 +56,24 @@ A sample is `valid`, `too low`, `too high` or `invalid`, and only a valid one ha
 
 **The exit code speaks only of samples.** A run with no samples exits with 0 even if its controls or its calibration fail, so a script that checks an instrument has to read the controls' statuses.
 
+## Excluding a spoiled vial
+Any text in the column `exclusion reason`, even `no` or `0`, excludes that row's vial for every compound. A cell that's empty, or has only spaces, excludes nothing.
+
+    vial,type,internal standard,caffeine area,caffeine known,exclusion reason
+    Tea,sample,49650,31780,,cracked cap
+
+The vial keeps its row in the report, with no concentration or deviation. Its status is `excluded`, and its only cause is `excluded by the analyst (cracked cap)`. Its cells are still checked, so a bad number gets the file refused. The run is quantified without it:
+- A calibrant has no part in the line or the range, and counts neither toward the concentrations nor toward the quarter that may be rejected.
+- A sample's result is withheld, so the exit code is 1.
+- A control neither passes nor fails. The samples beside it are judged by the next control on that side, and are `invalid` if there's none.
+
+**Excluding a control that would have failed can make the samples beside it valid.** Whoever reviews a report should read the reason for each excluded control.
+
 ## Weighting the fit
 `--weight` is `none` (the default), `1/x` or `1/x^2`, where x is a calibrant's known concentration. A line's error is the sum of the calibrants' squared errors in ratio, each times its weight, and the fit is the line with the least error. Over a wide range, use `1/x` or `1/x^2`, or the high calibrants swamp the fit and low controls fail. Any weight but `none` is stated above the tables.
 
 ## Rejecting bad calibrants
-`--calibrant-tolerance` is how far a calibrant may read from its known concentration, in percent, and is stated above the tables. Without it, no calibrant is rejected. With it, each compound starts with its usable calibrants, which are those that aren't `left out`, and repeats these steps:
+`--calibrant-tolerance` is how far a calibrant may read from its known concentration, in percent, and is stated above the tables. Without it, no calibrant is rejected. With it, each compound starts with its usable calibrants, which are those that aren't `left out` or `excluded`, and repeats these steps:
 1. If more than a quarter of them have been rejected, there's no calibration.
 2. If the rest have fewer than three concentrations, there's no calibration.
 3. The rest are fitted. If the line doesn't rise, there's no calibration.
@@ -73,7 +87,7 @@ The tables and `--csv` then have a column `deviation %`, after `concentration`. 
 **A bad calibrant at an end of the range can pull the line to itself and stay `used`.** With calibrants at 1, 10, 100 and 1000 and a weight of `1/x^2`, a lowest one with twice its true area shows a deviation of only 0.7%, and all four are used. Controls near both ends of the range help to catch this.
 
 ## What's proved
-These are proved of each compound's analysis, from the areas that were read to the results before they're rounded and printed. The proofs rely on the `big` library's claims about its integers.
+These are proved of each compound's analysis, from the areas that were read to the results before they're rounded and printed. The proofs rely on the `big` library's claims about its integers. Here an excluded vial doesn't count as a calibrant, a control or a sample.
 - The line is the best fit to the used calibrants: no other line has a smaller error under the weight. The range runs from the lowest used calibrant to the highest, so a rejected one has no part in either.
 - A calibrant is usable exactly when it has an internal standard, a known concentration above 0 and a peak. It's then `used` or `rejected`, and otherwise `left out`.
 - Without a calibrant tolerance, every usable calibrant is used. A compound has no line only if they have fewer than two concentrations, or their best line doesn't rise.
@@ -84,21 +98,24 @@ These are proved of each compound's analysis, from the areas that were read to t
 - A sample is `valid`, and gets a number, exactly when it reads inside the range and the nearest controls before and after it both pass. A failed control makes the samples on both sides `invalid`.
 - Between passing controls, a sample is `too high` exactly when it reads above the range, and `too low` exactly when it reads below it or has no peak. With no internal standard or no line, it's `invalid` whatever its area.
 - Every number is what the line gives for that vial's ratio, and is inside the range.
-- A vial with no internal standard peak gets no number, is `invalid`, `fail` or `left out`, and has no part in the line or the range.
+- A vial with no internal standard peak gets no number, is `invalid`, `fail`, `left out` or `excluded`, and has no part in the line or the range.
+- An excluded vial has the status `excluded`, no number, and its own reason as its only cause. No other vial has that status.
+- Adding or removing an excluded vial changes neither the line nor any other vial's number or status. Changing its areas changes neither the line nor any vial's number, deviation, status or set of causes.
 - Every rejection has a cause, and a valid sample has none. Every cause is true, and one that names a control names the nearest on that side, which failed. No true cause is left off, except where [NOTES.md](NOTES.md) says that only the first is listed.
 
 These are proved of the command:
 - No report is printed unless the file was accepted. A file that can't be read, or is refused, gives exit code 2.
-- Unless writing fails, every compound of an accepted file is analyzed, with the tolerances and the weight that were read from the options. The exit code is then 1 if any sample has no number, and 0 otherwise.
+- Unless writing fails, every compound of an accepted file is analyzed, with the tolerances and the weight that were read from the options. The exit code is then 1 if any sample is excluded or has no number, and 0 otherwise.
+- A row is made for each of a compound's vials, excluded or not, in run order and with its name. Laying those rows out as a table or as CSV is only tested.
 - Without `--csv`, the lines above the tables are made once, from the same tolerances and weight that every compound is analyzed with. With `--csv`, they aren't made. Their words and digits, and that they're printed first, are only tested.
 - If writing the report fails, the exit code is 3, unless a closed pipe has already ended the command.
 
 These are only tested:
-- Reading the options and the file, including which files are refused, that no row is lost, and the value of each number.
-- Rounding and printing, including that each result and deviation is printed, the words for each status and cause, and the name and line that are shown for a failed control.
+- Reading the options and the file, including which files are refused, that no row is lost, that a reason excludes its vial for every compound, and the value of each number.
+- Rounding and printing, including that each result and deviation is printed, the words for each status and cause, the order of the causes, and the name and line that are shown for a failed control.
 - The exit codes for bad options and for a closed pipe.
 
-The tests compare both kinds of report with a separate model, to the last digit and cause, on generated runs with up to three compounds, long decimal numbers, each weight and bad calibrants. That rounding keeps a number inside the range is checked each time one is printed.
+The tests compare both kinds of report with a separate model, to the last digit and cause, on generated runs with up to three compounds, long decimal numbers, each weight, bad calibrants and excluded vials. That rounding keeps a number inside the range is checked each time one is printed.
 
 A run of 20,000 vials, 10 calibrants and 5 compounds takes about a second. There's no limit on calibrants or digits, but exact numbers grow with the count of calibrants, so 1,000 calibrants and 1,000 other vials take about 7 seconds for each compound, and with 10,000 other vials they need 1 GB of memory. Extreme numbers are slow too: one of 20,000 digits can take a few seconds, and 160 calibrants and 160 controls with exponents of 999 take about a minute.
 
