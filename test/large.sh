@@ -33,3 +33,19 @@ printf 'fail 1\ninvalid 18\npass 10004\nused 50\nvalid 89982\n' | diff - counts
 
 # Each sample reads as the concentration that its areas were made from.
 awk -F, '$7 == "valid" && $6 != 11 + substr($3, 2) % 80 { print "wrong:", $0; exit 1 }' out
+
+# Now the failed control is excluded, along with the highest calibrant and every tenth vial from V5.
+awk -F, 'NR == 1 { print $0 ",exclusion reason"; next }
+  { print $0 "," ($1 ~ /^(V10000|C10|V.*5)$/ ? "leak in " $1 : "") }' run.csv > excluded.csv
+
+code=0
+"$PROGRAM" excluded.csv --tolerance 15 --csv > out || code=$?
+test "$code" = 1
+
+awk -F, 'NR > 1 { count[$7]++ } END { for (status in count) print status, count[status] }' out |
+  sort > counts
+printf 'excluded 10010\npass 10000\nused 45\nvalid 80000\n' | diff - counts
+
+awk -F, '$7 == "excluded" && ($6 != "" || $8 != "excluded by the analyst (leak in " $3 ")") {
+  print "wrong:", $0; exit 1
+}' out
