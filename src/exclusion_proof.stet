@@ -36,9 +36,6 @@ pub proof fn excluded_areas_change_nothing(
   excluded_areas_change_no_point(run, changed, at, method)
   prove now.calibration == was.calibration
   prove calibrate(changed, method).is_used[at] == calibrate(run, method).is_used[at]
-  prove every other, injection in run {
-    if injection.role is :control(_) { now.findings[other].status == was.findings[other].status }
-  }
 
   excluded_areas_change_no_bracket(
     run,
@@ -83,11 +80,5 @@ proof fn excluded_areas_change_no_bracket(
   claim every cause: Cause {
     is_sample_fault(cause, reading, changed, now, at)
       == is_sample_fault(cause, reading, run, was, at)
-  }
-
-  prove every from: Int {
-    every to: Int {
-      has_no_control(changed, from, to) == has_no_control(run, from, to)
-    }
   }
 }
