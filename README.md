@@ -87,11 +87,11 @@ The tables and `--csv` then have a column `deviation %`, after `concentration`. 
 **A bad calibrant at an end of the range can pull the line to itself and stay `used`.** With calibrants at 1, 10, 100 and 1000 and a weight of `1/x^2`, a lowest one with twice its true area shows a deviation of only 0.7%, and all four are used. Controls near both ends of the range help to catch this.
 
 ## What's proved
-These are proved of each compound's analysis, from the areas that were read to the results before they're rounded and printed. The proofs rely on the `big` library's claims about its integers. Here an excluded vial doesn't count as a calibrant, a control or a sample.
+These are proved of each compound's analysis, from the areas that were read to the results before they're rounded and printed. The proofs rely on the `big` library's claims about its integers, and don't rule out a crash. Here an excluded vial doesn't count as a calibrant, a control or a sample.
 - The line is the best fit to the used calibrants: no other line has a smaller error under the weight. The range runs from the lowest used calibrant to the highest, so a rejected one has no part in either.
 - A calibrant is usable exactly when it has an internal standard, a known concentration above 0 and a peak. It's then `used` or `rejected`, and otherwise `left out`.
 - Without a calibrant tolerance, every usable calibrant is used. A compound has no line only if they have fewer than two concentrations, or their best line doesn't rise.
-- With one, no number is given unless every used calibrant is inside it on that same line, and they have three concentrations and are at least three quarters of the usable ones. Each rejection is the one that the five steps above call for, and a compound has no line only for the first of their reasons that's true.
+- With a calibrant tolerance, no number is given unless every used calibrant reads inside it on the final line. The used ones must also have at least three concentrations, and be at least three quarters of the usable ones. The five steps above decide which calibrants are rejected, and why a compound has no line.
 - Where there's a line, each used or rejected calibrant has the deviation that's defined above. No other vial has one.
 - No number is below the lowest usable calibrant, which is above 0. With any options, adding or removing a blank, whatever its areas and wherever it is in the run, changes neither the line nor any other vial's number or status.
 - A control passes exactly when it reads within the tolerance.
@@ -100,19 +100,20 @@ These are proved of each compound's analysis, from the areas that were read to t
 - Every number is what the line gives for that vial's ratio, and is inside the range.
 - A vial with no internal standard peak gets no number, is `invalid`, `fail`, `left out` or `excluded`, and has no part in the line or the range.
 - An excluded vial has the status `excluded`, no number, and its own reason as its only cause. No other vial has that status.
-- Adding or removing an excluded vial changes neither the line nor any other vial's number or status. Changing its areas changes neither the line nor any vial's number, deviation, status or set of causes.
-- Every rejection has a cause, and a valid sample has none. Every cause is true, and one that names a control names the nearest on that side, which failed. No true cause is left off, except where [NOTES.md](NOTES.md) says that only the first is listed.
+- The line, and every other vial's number and status, are what they'd be if an excluded vial's row were deleted. Changing that vial's areas changes neither the line nor any vial's number, deviation, status or set of causes.
+- Every status but `valid`, `pass` and `used` comes with a cause, and a valid sample has none. Every cause is true, and one that names a control names the nearest on that side, which failed. No true cause is left off, except where [NOTES.md](NOTES.md) says that only the first is listed.
 
 These are proved of the command:
 - No report is printed unless the file was accepted. A file that can't be read, or is refused, gives exit code 2.
-- Unless writing fails, every compound of an accepted file is analyzed, with the tolerances and the weight that were read from the options. The exit code is then 1 if any sample is excluded or has no number, and 0 otherwise.
-- A row is made for each of a compound's vials, excluded or not, in run order and with its name. Laying those rows out as a table or as CSV is only tested.
-- Without `--csv`, the lines above the tables are made once, from the same tolerances and weight that every compound is analyzed with. With `--csv`, they aren't made. Their words and digits, and that they're printed first, are only tested.
+- Unless writing fails, every compound of an accepted file is analyzed, with the tolerances and the weight that were read from the options. The exit code is then 1 if any sample has no number, and 0 otherwise. That it counts every sample, excluded or not, and no other vial, is only tested.
+- A compound's rows name every vial, excluded or not, in run order. The rest of each row is only tested.
+- The lines above the tables are made from the same tolerances and weight that every compound is analyzed with. That they state them correctly is only tested.
 - If writing the report fails, the exit code is 3, unless a closed pipe has already ended the command.
 
 These are only tested:
-- Reading the options and the file, including which files are refused, that no row is lost, that a reason excludes its vial for every compound, and the value of each number.
-- Rounding and printing, including that each result and deviation is printed, the words for each status and cause, the order of the causes, and the name and line that are shown for a failed control.
+- Reading the options and the file, including which files are refused, that no row or compound is lost, that each compound gets its own columns, that a reason excludes its vial for every compound, and the value of each number.
+- Printing the report, including that every compound's rows are printed, and that each row shows its own vial's number, deviation, status and causes.
+- Rounding, the words for each status and cause, the order of the causes, and the name and line that are shown for a failed control.
 - The exit codes for bad options and for a closed pipe.
 
 The tests compare both kinds of report with a separate model, to the last digit and cause, on generated runs with up to three compounds, long decimal numbers, each weight, bad calibrants and excluded vials. That rounding keeps a number inside the range is checked each time one is printed.
