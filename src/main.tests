@@ -918,3 +918,84 @@ test "a file whose vials are all excluded is reported, and only a sample makes i
     expect run_command("- -t 10 --csv", input: input) == CommandResult { exit_code, stdout }
   })
 }
+
+test "excluding a failed control doesn't release the samples beside it" with scenarios {
+  input = """
+    vial,type,internal standard,a area,a known,exclusion reason
+    C1,calibrant,100,100,1,
+    C2,calibrant,100,1000,10,
+    Q1,control,100,500,5,
+    S1,sample,100,300,,
+    Q2,control,100,900,5,cracked cap
+    S2,sample,100,400,,
+    Q3,control,100,500,5,
+    S3,sample,100,600,,
+    Q4,control,100,510,5,
+
+    """
+  stdout = """
+    control tolerance: 10%
+
+    a: ratio = 1 * concentration + 0, calibrated from 1 to 10
+    line  vial  type       known  concentration  status    cause
+       2  C1    calibrant      1                 used
+       3  C2    calibrant     10                 used
+       4  Q1    control        5              5  pass
+       5  S1    sample                           invalid   control after it was excluded (Q2, line 6)
+       6  Q2    control        5                 excluded  excluded by the analyst (cracked cap)
+       7  S2    sample                           invalid   control before it was excluded (Q2, line 6)
+       8  Q3    control        5              5  pass
+       9  S3    sample                        6  valid
+      10  Q4    control        5            5.1  pass
+
+    """
+  with_tool(() => {
+    expect run_command("- --tolerance 10", input: input) == CommandResult { exit_code: 1, stdout }
+  })
+}
+
+test "an excluded control never passes, for any compound, and only the nearest counts"
+    with scenarios {
+  input = """
+    vial,type,internal standard,a area,a known,b area,b known,exclusion reason
+    C1,calibrant,100,100,1,200,1,
+    C2,calibrant,100,1000,10,2000,10,
+    Q0,control,100,500,5,1000,5,wrong vial
+    Q1,control,100,500,5,1000,5,
+    S1,sample,100,300,,600,,
+    S2,sample,100,300,,600,,spilled
+    Q2,control,100,500,5,1500,5,
+    S3,sample,100,2000,,800,,
+    Q3,control,100,500,5,1000,5,leak
+    S4,sample,100,400,,800,,
+
+    """
+  stdout = """
+    compound,line,vial,type,known,concentration,status,cause
+    a,2,C1,calibrant,1,,used,
+    a,3,C2,calibrant,10,,used,
+    a,4,Q0,control,5,,excluded,excluded by the analyst (wrong vial)
+    a,5,Q1,control,5,5,pass,
+    a,6,S1,sample,,3,valid,
+    a,7,S2,sample,,,excluded,excluded by the analyst (spilled)
+    a,8,Q2,control,5,5,pass,
+    "a","9","S3","sample","","","invalid","too high for the calibrated range; control after it was excluded (Q3, line 10)"
+    a,10,Q3,control,5,,excluded,excluded by the analyst (leak)
+    "a","11","S4","sample","","","invalid","control before it was excluded (Q3, line 10); no control after it"
+    b,2,C1,calibrant,1,,used,
+    b,3,C2,calibrant,10,,used,
+    b,4,Q0,control,5,,excluded,excluded by the analyst (wrong vial)
+    b,5,Q1,control,5,5,pass,
+    b,6,S1,sample,,,invalid,"control after it failed (Q2, line 8)"
+    b,7,S2,sample,,,excluded,excluded by the analyst (spilled)
+    b,8,Q2,control,5,7.5,fail,outside the tolerance
+    "b","9","S3","sample","","","invalid","control before it failed (Q2, line 8); control after it was excluded (Q3, line 10)"
+    b,10,Q3,control,5,,excluded,excluded by the analyst (leak)
+    "b","11","S4","sample","","","invalid","control before it was excluded (Q3, line 10); no control after it"
+
+    """
+  with_tool(() => {
+    expect run_command("- --tolerance 10 --csv", input: input)
+      == CommandResult { exit_code: 1, stdout }
+  })
+}
