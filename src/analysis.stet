@@ -1,7 +1,7 @@
 // Quantifies one compound across a whole run.
 import ./calibrants { Calibrated, Method, calibrate, is_made_from, usable_count, used_of }
 import ./calibration { Calibration, is_calibrated_at, is_usable }
-import ./controls { has_no_control, is_nearest_after, is_nearest_before, reads_within }
+import ./controls { has_no_control, is_control, is_nearest_after, is_nearest_before, reads_within }
 import ./finding { Bracket, Cause, Finding }
 import ./fraction { Fraction, at_most }
 import ./injection { Injection }
@@ -210,11 +210,12 @@ pub fn analyze(
     }
   }
 
-  // Nobody is given a result, not even "too low", from either side of a control that failed.
+  // Nobody is given a result, not even "too low", from either side of a control that didn't pass,
+  // whether it failed or was excluded.
   claim every at, injection in injections {
     every other, control in injections {
       if injection.role is :sample
-          and control.role is :control(_)
+          and is_control(control)
           and result.findings[other].status != :passed
           and has_no_control(injections, min(at, other) + 1, max(at, other)) {
         result.findings[at].status == :invalid and result.findings[at].concentration is none

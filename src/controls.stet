@@ -48,6 +48,12 @@ proof fn positive_factor_keeps_order(a: Int, b: Int, factor: Int) {
   claim (a * factor <= b * factor) == (a <= b)
 }
 
+// A control that's excluded is still one.
+pub spec fn is_control(injection: Injection) -> Bool {
+  injection.role is :control(_)
+    or (injection.role is :excluded(exclusion) and exclusion.vial_type == :control)
+}
+
 pub spec fn has_no_control(injections: [Injection], from: Int, to: Int) -> Bool {
   every at, injection in injections {
     if from <= at < to { injection.role is not :control(_) }

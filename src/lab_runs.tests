@@ -189,6 +189,33 @@ test "the other vials read as if the excluded rows were deleted" (seed: u64, fit
   })
 }
 
+// An analyst mustn't be able to get a result by explaining a control away.
+test "excluding a control withholds the samples beside it, and changes no other vial's result" (
+  seed: u64,
+  fitting: Fitting,
+) with scenarios {
+  scenarios.run(main.main, autostart: false, () => {
+    var rng = random.new(seed)
+    var run = draw_run_with_exclusions(edit rng)
+    was = results_of(run, fitting)
+
+    controls = List.filled_by(run.size, at => at).filter(at => run[at].kind == :control)
+    chosen = rng.between(0, controls.size - 1)
+    (previous, next) = (controls.get(chosen - 1) else -1, controls.get(chosen + 1) else run.size)
+    run[controls[chosen]].reason = "no"
+    for row, cells in results_of(run, fitting) {
+      at = row % run.size
+      if at == controls[chosen] {
+        expect cells[0] == "" and cells.has("excluded")
+      } else if previous < at < next and run[at].kind == :sample and run[at].reason is none {
+        expect cells[0] == "" and cells.has("invalid")
+      } else {
+        expect cells == was[row]
+      }
+    }
+  })
+}
+
 // Without this, a change to the drawing could leave the tests above with only invalid samples.
 test "the drawn runs reach every status and cause" with scenarios {
   scenarios.run(main.main, autostart: false, () => {
