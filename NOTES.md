@@ -1,13 +1,10 @@
 # Notes
 
-## Open questions
-- Should excluding a control withhold the samples beside it? The ticket doesn't mention controls, but says that the run is quantified without an excluded vial. So for now those samples are judged by the next control on that side, as if the row had been deleted, and excluding a control that would have failed can make them valid.
-
 ## Rules that must always hold
-1. A sample gets a number only if the nearest control before it and the nearest control after it both pass for that compound. An excluded vial isn't a control (rule 16).
+1. A sample gets a number only if the nearest control before it and the nearest control after it, excluded or not, both pass for that compound. An excluded control never passes.
 2. No number is ever given outside the range of the calibrants that made the line. Such a result is marked too high or too low.
 3. A vial with no internal standard peak gets no number, passes as no control and has no part in the line.
-4. A control passes exactly when it reads within the analyst's tolerance, however far outside the range that is.
+4. A control that isn't excluded passes exactly when it reads within the analyst's tolerance, however far outside the range that is.
 5. Every rejection states its cause, and a sample with nothing against it is never withheld.
 6. A number is what the calibrants' line gives for that vial's own ratio.
 7. A file that can't be understood gives no results at all. Nothing in it is skipped or guessed at.
@@ -19,7 +16,7 @@
 13. The line is the best fit to the used calibrants, under the weight that was asked for and that the report states.
 14. An excluded vial never gets a number, and changing its areas to other numbers changes nothing in the report.
 15. Every excluded vial is listed for every compound, with its reason as its only cause.
-16. The run is quantified without its excluded vials, so in the rules above they aren't calibrants, controls or samples. Every other vial has the number and status that it would have if their rows were deleted.
+16. The run is quantified without its excluded calibrants and samples, so the rules above don't count them as calibrants or samples. Every other vial has the number and status that it would have if their rows were deleted.
 
 ## Other rules
 - All of a compound's calibrants make one line, wherever they are in the run. Calibrants need no controls around them, and don't count as controls.

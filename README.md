@@ -62,12 +62,10 @@ Any text in the column `exclusion reason`, even `no` or `0`, excludes that row's
     vial,type,internal standard,caffeine area,caffeine known,exclusion reason
     Tea,sample,49650,31780,,cracked cap
 
-The vial keeps its row in the report, with no concentration or deviation. Its status is `excluded`, and its only cause is `excluded by the analyst (cracked cap)`. Its cells are still checked, so a bad number gets the file refused. The run is quantified without it:
+The vial keeps its row in the report, with no concentration or deviation. Its status is `excluded`, and its only cause is `excluded by the analyst (cracked cap)`. Its cells are still checked, so a bad number gets the file refused.
 - A calibrant has no part in the line or the range, and counts neither toward the concentrations nor toward the quarter that may be rejected.
 - A sample's result is withheld, so the exit code is 1.
-- A control neither passes nor fails. The samples beside it are judged by the next control on that side, and are `invalid` if there's none.
-
-**Excluding a control that would have failed can make the samples beside it valid.** Whoever reviews a report should read the reason for each excluded control.
+- A control is still the nearest one for the samples beside it, and never passes, whatever its areas. Those samples are `invalid` for every compound, with a cause such as `control before it was excluded (QC 2, line 8)`.
 
 ## Weighting the fit
 `--weight` is `none` (the default), `1/x` or `1/x^2`, where x is a calibrant's known concentration. A line's error is the sum of the calibrants' squared errors in ratio, each times its weight, and the fit is the line with the least error. Over a wide range, use `1/x` or `1/x^2`, or the high calibrants swamp the fit and low controls fail. Any weight but `none` is stated above the tables.
@@ -87,21 +85,21 @@ The tables and `--csv` then have a column `deviation %`, after `concentration`. 
 **A bad calibrant at an end of the range can pull the line to itself and stay `used`.** With calibrants at 1, 10, 100 and 1000 and a weight of `1/x^2`, a lowest one with twice its true area shows a deviation of only 0.7%, and all four are used. Controls near both ends of the range help to catch this.
 
 ## What's proved
-These are proved of each compound's analysis, from the areas that were read to the results before they're rounded and printed. The proofs rely on the `big` library's claims about its integers, and don't rule out a crash. Here an excluded vial doesn't count as a calibrant, a control or a sample.
+These are proved of each compound's analysis, from the areas that were read to the results before they're rounded and printed. The proofs rely on the `big` library's claims about its integers, and don't rule out a crash. Here an excluded vial doesn't count as a calibrant or a sample, but an excluded control is still a control.
 - The line is the best fit to the used calibrants: no other line has a smaller error under the weight. The range runs from the lowest used calibrant to the highest, so a rejected one has no part in either.
 - A calibrant is usable exactly when it has an internal standard, a known concentration above 0 and a peak. It's then `used` or `rejected`, and otherwise `left out`.
 - Without a calibrant tolerance, every usable calibrant is used. A compound has no line only if they have fewer than two concentrations, or their best line doesn't rise.
 - With a calibrant tolerance, no number is given unless every used calibrant reads inside it on the final line. The used ones must also have at least three concentrations, and be at least three quarters of the usable ones. The five steps above decide which calibrants are rejected, and why a compound has no line.
 - Where there's a line, each used or rejected calibrant has the deviation that's defined above. No other vial has one.
 - No number is below the lowest usable calibrant, which is above 0. With any options, adding or removing a blank, whatever its areas and wherever it is in the run, changes neither the line nor any other vial's number or status.
-- A control passes exactly when it reads within the tolerance.
-- A sample is `valid`, and gets a number, exactly when it reads inside the range and the nearest controls before and after it both pass. A failed control makes the samples on both sides `invalid`.
+- A control passes exactly when it isn't excluded and reads within the tolerance.
+- A sample is `valid`, and gets a number, exactly when it reads inside the range and the nearest controls before and after it both pass. A control that failed or is excluded makes the samples on both sides `invalid`.
 - Between passing controls, a sample is `too high` exactly when it reads above the range, and `too low` exactly when it reads below it or has no peak. With no internal standard or no line, it's `invalid` whatever its area.
 - Every number is what the line gives for that vial's ratio, and is inside the range.
 - A vial with no internal standard peak gets no number, is `invalid`, `fail`, `left out` or `excluded`, and has no part in the line or the range.
 - An excluded vial has the status `excluded`, no number, and its own reason as its only cause. No other vial has that status.
-- The line, and every other vial's number and status, are what they'd be if an excluded vial's row were deleted. Changing that vial's areas changes neither the line nor any vial's number, deviation, status or set of causes.
-- Every status but `valid`, `pass` and `used` comes with a cause, and a valid sample has none. Every cause is true, and one that names a control names the nearest on that side, which failed. No true cause is left off, except where [NOTES.md](NOTES.md) says that only the first is listed.
+- The line, and every other vial's number and status, are what they'd be if an excluded calibrant's or sample's row were deleted. An excluded control can change only samples' numbers and statuses. Changing an excluded vial's areas changes neither the line nor any vial's number, deviation, status or set of causes.
+- Every status but `valid`, `pass` and `used` comes with a cause, and a valid sample has none. Every cause is true, and one that names a control names the nearest on that side, which failed or was excluded, as the cause says. No true cause is left off, except where [NOTES.md](NOTES.md) says that only the first is listed.
 
 These are proved of the command:
 - No report is printed unless the file was accepted. A file that can't be read, or is refused, gives exit code 2.
@@ -113,7 +111,7 @@ These are proved of the command:
 These are only tested:
 - Reading the options and the file, including which files are refused, that no row or compound is lost, that each compound gets its own columns, that a reason excludes its vial for every compound, and the value of each number.
 - Printing the report, including that every compound's rows are printed, and that each row shows its own vial's number, deviation, status and causes.
-- Rounding, the words for each status and cause, the order of the causes, and the name and line that are shown for a failed control.
+- Rounding, the words for each status and cause, the order of the causes, and the name and line that are shown for a failed or excluded control.
 - The exit codes for bad options and for a closed pipe.
 
 The tests compare both kinds of report with a separate model, to the last digit and cause, on generated runs with up to three compounds, long decimal numbers, each weight, bad calibrants and excluded vials. That rounding keeps a number inside the range is checked each time one is printed.

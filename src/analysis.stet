@@ -2,7 +2,7 @@
 import ./calibrants { Calibrated, Method, calibrate, is_made_from, usable_count, used_of }
 import ./calibration { Calibration, is_calibrated_at, is_usable }
 import ./controls { has_no_control, is_control, is_nearest_after, is_nearest_before, reads_within }
-import ./finding { Bracket, Cause, Finding }
+import ./finding { Bracket, Cause, Finding, Status }
 import ./fraction { Fraction, at_most }
 import ./injection { Injection }
 import ./reading { Reading, is_on_line, measure }
@@ -43,15 +43,19 @@ pub spec fn is_sample_fault(
     :no_control(:before) => has_no_control(injections, 0, at)
     :no_control(:after) => has_no_control(injections, at + 1, injections.size)
     :control_failed(:before, control) =>
-      is_nearest_before(injections, at, control) and has_failed(findings, control)
+      is_nearest_before(injections, at, control) and has_status(findings, control, :failed)
     :control_failed(:after, control) =>
-      is_nearest_after(injections, at, control) and has_failed(findings, control)
+      is_nearest_after(injections, at, control) and has_status(findings, control, :failed)
+    :control_excluded(:before, control) =>
+      is_nearest_before(injections, at, control) and has_status(findings, control, :excluded)
+    :control_excluded(:after, control) =>
+      is_nearest_after(injections, at, control) and has_status(findings, control, :excluded)
     else => finding.is_reading_fault(cause, reading)
   }
 }
 
-pub spec fn has_failed(findings: [Finding], at: Size) -> Bool {
-  at < findings.size and findings[at].status == :failed
+pub spec fn has_status(findings: [Finding], at: Size, status: Status) -> Bool {
+  at < findings.size and findings[at].status == status
 }
 
 pub fn analyze(
@@ -260,6 +264,7 @@ fn bracket(
   tolerance_percent: Fraction,
 ) -> Bracket {
   at = nearest else return :missing
+  if injections[at].role is :excluded(_) { return :excluded(at) }
   is_passed = injections[at].role is :control(some(known))
     and controls.passes(readings[at], known, tolerance_percent)
   if is_passed { :passed } else { :failed(at) }

@@ -1,5 +1,5 @@
-// Proves that adding or removing a blank or an excluded vial changes no other vial's result. None
-// of this is built.
+// Proves that adding or removing a blank or an excluded vial changes no other vial's result, except
+// that an excluded control may change a sample's. None of this is built.
 part of analysis
 
 // Whether a vial is a blank or is excluded.
@@ -39,8 +39,10 @@ pub proof fn bystander_changes_no_result(
   spec with_bystander = analyze(longer, tolerance_percent, method).findings
   claim analyze(longer, tolerance_percent, method).calibration
     == analyze(run, tolerance_percent, method).calibration
-  claim with_bystander[moved(other, at)].status == without[other].status
-  claim with_bystander[moved(other, at)].concentration == without[other].concentration
+  claim if not (is_control(longer[at]) and run[other].role is :sample) {
+    with_bystander[moved(other, at)].status == without[other].status
+      and with_bystander[moved(other, at)].concentration == without[other].concentration
+  }
 
   bystander_changes_no_calibrant(run, longer, at, other, method)
   shared = analyze(run, tolerance_percent, method).calibration
@@ -54,7 +56,9 @@ pub proof fn bystander_changes_no_result(
 
   prove is_same_vial(run[other], longer[moved(other, at)])
   prove measure(run[other], shared) == measure(longer[moved(other, at)], shared)
-  bystander_changes_no_bracket(run, longer, at, other, without, with_bystander)
+  if not is_control(longer[at]) {
+    bystander_changes_no_bracket(run, longer, at, other, without, with_bystander)
+  }
 }
 
 proof fn bystander_changes_no_calibrant(
@@ -95,7 +99,7 @@ proof fn bystander_changes_no_bracket(
   without: [Finding],
   with_bystander: [Finding],
 ) {
-  require adds_bystander(run, longer, at), other < run.size
+  require adds_bystander(run, longer, at), not is_control(longer[at]), other < run.size
   require every each in 0..run.size {
     is_passed_control(run, without, each)
       == is_passed_control(longer, with_bystander, moved(each, at))
@@ -133,7 +137,7 @@ proof fn bystander_is_no_control(
   from: Int,
   to: Int,
 ) {
-  require adds_bystander(run, longer, at), 0 <= from < to < run.size
+  require adds_bystander(run, longer, at), not is_control(longer[at]), 0 <= from < to < run.size
   claim has_no_control(run, from + 1, to)
     == has_no_control(longer, moved(from, at) + 1, moved(to, at))
 

@@ -56,21 +56,21 @@ pub spec fn is_control(injection: Injection) -> Bool {
 
 pub spec fn has_no_control(injections: [Injection], from: Int, to: Int) -> Bool {
   every at, injection in injections {
-    if from <= at < to { injection.role is not :control(_) }
+    if from <= at < to { not is_control(injection) }
   }
 }
 
 pub spec fn is_nearest_before(injections: [Injection], at: Int, found: Size?) -> Bool {
   control = found else return has_no_control(injections, 0, at)
   control < at <= injections.size
-    and injections[control].role is :control(_)
+    and is_control(injections[control])
     and has_no_control(injections, control + 1, at)
 }
 
 pub spec fn is_nearest_after(injections: [Injection], at: Int, found: Size?) -> Bool {
   control = found else return has_no_control(injections, at + 1, injections.size)
   at < control < injections.size
-    and injections[control].role is :control(_)
+    and is_control(injections[control])
     and has_no_control(injections, at + 1, control)
 }
 
@@ -82,7 +82,7 @@ pub fn nearest_before(injections: [Injection]) -> List<Size?> {
   var positions = List<Size?>(), latest: Size? = none
   for at, injection in injections {
     positions.push(latest)
-    if injection.role is :control(_) { latest = at }
+    if injection.role.vial_type() == :control { latest = at }
   }
 
   positions
@@ -98,7 +98,7 @@ pub fn nearest_after(injections: [Injection]) -> List<Size?> {
     invariant positions.size == injections.size and is_nearest_after(injections, at - 1, next)
 
     positions[at] = next
-    if injection.role is :control(_) { next = at }
+    if injection.role.vial_type() == :control { next = at }
   }
 
   positions

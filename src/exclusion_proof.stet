@@ -73,7 +73,7 @@ proof fn excluded_areas_change_no_bracket(
 ) {
   require differs_only_in_excluded_areas(run, changed), was.size == run.size, now.size == run.size
   require every other, injection in run {
-    if injection.role is :control(_) { now[other].status == was[other].status }
+    if is_control(injection) { now[other].status == was[other].status }
   }
 
   claim is_bracketed(changed, now, at) == is_bracketed(run, was, at)

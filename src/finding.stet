@@ -32,6 +32,7 @@ pub type Cause =
   | outside_calibrant_tolerance
   | no_control(Side)
   | control_failed(Side, position: Size)
+  | control_excluded(Side, position: Size)
   | excluded(reason: Text)
 
 pub type Finding {
@@ -43,7 +44,7 @@ pub type Finding {
   claim if @status.is_rejection { @causes.size > 0 }
 
 // The nearest control on one side of a sample.
-pub type Bracket = passed | failed(position: Size) | missing
+pub type Bracket = passed | failed(position: Size) | excluded(position: Size) | missing
 
 pub fn of_calibrant(injection: Injection, known: Fraction?, is_used: Bool) -> Finding {
   proved require injection.role == :calibrant(known)
@@ -123,6 +124,8 @@ pub fn of_sample(reading: Reading, before: Bracket, after: Bracket) -> Finding {
       :no_control(:after) => after == :missing
       :control_failed(:before, position) => before == :failed(position)
       :control_failed(:after, position) => after == :failed(position)
+      :control_excluded(:before, position) => before == :excluded(position)
+      :control_excluded(:after, position) => after == :excluded(position)
       else => is_reading_fault(cause, reading)
     }
   }
@@ -213,6 +216,7 @@ fn Bracket.causes(self, side: Side) -> List<Cause> {
   match self {
     :passed => []
     :failed(position) => [:control_failed(side, position)]
+    :excluded(position) => [:control_excluded(side, position)]
     :missing => [:no_control(side)]
   }
 }

@@ -10,7 +10,7 @@ pub type Role =
   | sample
   | excluded(Exclusion)
 
-// An excluded vial has no part in the run, so this is kept only for the report and the exit code.
+// An excluded vial's areas are never used, but an excluded control keeps its place as a control.
 pub data Exclusion { vial_type: VialType, known: Fraction?, reason: Text }
 
 pub fn Role.vial_type(self) -> VialType {

@@ -176,16 +176,16 @@ test "an excluded vial's areas change nothing in the report" (
   })
 }
 
-test "the other vials read as if the excluded rows were deleted" (seed: u64, fitting: Fitting)
-    with scenarios {
+test "the other vials read as if excluded calibrants and samples were deleted" (
+  seed: u64,
+  fitting: Fitting,
+) with scenarios {
   scenarios.run(main.main, autostart: false, () => {
     var rng = random.new(seed)
     run = draw_run_with_exclusions(edit rng)
-    others = results_of(run, fitting).filter(cells => not cells.has("excluded"))
-
-    // A file with no vials would be refused.
-    kept = run.filter(vial => vial.reason is none)
-    expect if kept.is_empty() { others.is_empty() } else { others == results_of(kept, fitting) }
+    kept = run.filter(vial => vial.reason is none or vial.kind == :control)
+    expect results_of(run, fitting).filter(cells => not cells.has("excluded"))
+      == results_of(kept, fitting).filter(cells => not cells.has("excluded"))
   })
 }
 

@@ -21,8 +21,8 @@ const output_lost: u8 = 3
 // "NAME area" and "NAME known". Exits with 1 if any sample's result is withheld.
 //
 // Any text in the optional column "exclusion reason" excludes that row's vial. It's listed with its
-// reason, and the run is quantified without it. An excluded sample's result is withheld, and the
-// samples beside an excluded control are judged by the next control on that side.
+// reason, and its areas aren't used. An excluded sample's result is withheld. An excluded control
+// never passes, so the samples beside it are invalid.
 //
 // --weight multiplies each calibrant's squared error in the fit, where x is its known
 // concentration. 1/x and 1/x^2 keep the high calibrants from swamping the low ones.

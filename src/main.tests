@@ -847,7 +847,7 @@ test "two columns of exclusion reasons refuse the file" with scenarios {
   })
 }
 
-test "an excluded control neither passes nor fails, so the next one on that side decides"
+test "an excluded control withholds the samples beside it, whatever the next control does"
     with scenarios {
   // Q2 would fail, and Q4 and Q7 would pass.
   input = """
@@ -871,14 +871,14 @@ test "an excluded control neither passes nor fails, so the next one on that side
     a,2,C1,calibrant,1,,used,
     a,3,C2,calibrant,10,,used,
     a,4,Q1,control,5,5,pass,
-    a,5,S1,sample,,3,valid,
+    a,5,S1,sample,,,invalid,"control after it was excluded (Q2, line 6)"
     a,6,Q2,control,5,,excluded,excluded by the analyst (wrong vial)
     a,7,Q3,control,5,5,pass,
-    a,8,S2,sample,,,invalid,"control after it failed (Q5, line 10)"
+    a,8,S2,sample,,,invalid,"control after it was excluded (Q4, line 9)"
     a,9,Q4,control,5,,excluded,excluded by the analyst (cracked cap)
     a,10,Q5,control,5,9,fail,outside the tolerance
     a,11,Q6,control,5,5,pass,
-    a,12,S3,sample,,,invalid,no control after it
+    a,12,S3,sample,,,invalid,"control after it was excluded (Q7, line 13)"
     a,13,Q7,control,5,,excluded,excluded by the analyst (leak)
 
     """

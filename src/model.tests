@@ -217,8 +217,10 @@ fn outcome(rows: [Row], at: Int, used: [Row], fitted: Fit, percent: Amount) -> O
 
   var faults = List<Text>()
   for (side, outward) in [("before", rows[..at].reversed()), ("after", copy rows[at..])] {
-    if outward.first_where(row => row.kind == :control and row.reason is none) is some(control) {
-      if control_outcome(control, fitted, percent).status == "fail" {
+    if outward.first_where(row => row.kind == :control) is some(control) {
+      if control.reason is not none {
+        faults.push("control {side} it was excluded ({control.name()}, line {control.line})")
+      } else if control_outcome(control, fitted, percent).status == "fail" {
         faults.push("control {side} it failed ({control.name()}, line {control.line})")
       }
     } else {

@@ -139,8 +139,11 @@ fn cause_text(cause: Cause, injections: [Injection]) -> Text {
     :outside_tolerance => "outside the tolerance"
     :outside_calibrant_tolerance => "outside the calibrant tolerance"
     :no_control(side) => "no control {side.name} it"
-    :control_failed(side, at) =>
-      "control {side.name} it failed ({injections[at].vial}, line {injections[at].line_number})"
+    :control_failed(side, at) => "control {side.name} it failed ({vial_text(injections[at])})"
+    :control_excluded(side, at) =>
+      "control {side.name} it was excluded ({vial_text(injections[at])})"
     :excluded(reason) => "excluded by the analyst ({reason})"
   }
 }
+
+fn vial_text(injection: Injection) -> Text { "{injection.vial}, line {injection.line_number}" }

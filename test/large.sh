@@ -35,6 +35,7 @@ printf 'fail 1\ninvalid 18\npass 10004\nused 50\nvalid 89982\n' | diff - counts
 awk -F, '$7 == "valid" && $6 != 11 + substr($3, 2) % 80 { print "wrong:", $0; exit 1 }' out
 
 # Now the failed control is excluded, along with the highest calibrant and every tenth vial from V5.
+# That leaves 8 samples on each side of the control, which are invalid for every compound.
 awk -F, 'NR == 1 { print $0 ",exclusion reason"; next }
   { print $0 "," ($1 ~ /^(V10000|C10|V.*5)$/ ? "leak in " $1 : "") }' run.csv > excluded.csv
 
@@ -44,7 +45,7 @@ test "$code" = 1
 
 awk -F, 'NR > 1 { count[$7]++ } END { for (status in count) print status, count[status] }' out |
   sort > counts
-printf 'excluded 10010\npass 10000\nused 45\nvalid 80000\n' | diff - counts
+printf 'excluded 10010\ninvalid 80\npass 10000\nused 45\nvalid 79920\n' | diff - counts
 
 awk -F, '$7 == "excluded" && ($6 != "" || $8 != "excluded by the analyst (leak in " $3 ")") {
   print "wrong:", $0; exit 1
