@@ -1,6 +1,6 @@
 // Quantifies one compound across a whole run.
 import ./calibrants { Calibrated, Method, calibrate, is_made_from, usable_count, used_of }
-import ./calibration { Calibration, is_calibrated_at, is_usable }
+import ./calibration { Calibration, exact_ratio, is_calibrated_at, is_usable }
 import ./controls { has_no_control, is_control, is_nearest_after, is_nearest_before, reads_within }
 import ./finding { Bracket, Cause, Finding, Status }
 import ./fraction { Fraction, at_most }
@@ -56,6 +56,12 @@ pub spec fn is_sample_fault(
 
 pub spec fn has_status(findings: [Finding], at: Size, status: Status) -> Bool {
   at < findings.size and findings[at].status == status
+}
+
+pub spec fn has_ratio_at_most(a: Injection, b: Injection) -> Bool {
+  a.standard_area.top() > 0
+    and b.standard_area.top() > 0
+    and exact_ratio(a).is_at_most(exact_ratio(b))
 }
 
 pub fn analyze(
@@ -210,6 +216,18 @@ pub fn analyze(
           result.findings[at].status == :used
             and higher.role is :calibrant(some(known))
             and at_most(value, known)
+        }
+    }
+  }
+
+  // Nobody is given a number for a peak that's smaller or larger than all of the used calibrants'.
+  claim every at, injection in injections {
+    if result.findings[at].concentration is not none {
+      (any other, lower in injections {
+        result.findings[other].status == :used and has_ratio_at_most(lower, injection)
+      })
+        and any other, higher in injections {
+          result.findings[other].status == :used and has_ratio_at_most(injection, higher)
         }
     }
   }

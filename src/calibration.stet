@@ -39,7 +39,7 @@ pub spec fn points_of(injections: [Injection], weight: Weight) -> [ExactPoint] {
   }
 }
 
-spec fn exact_ratio(injection: Injection) -> Rational {
+pub spec fn exact_ratio(injection: Injection) -> Rational {
   require injection.standard_area.top() > 0
 
   Rational {

@@ -165,7 +165,7 @@ fn Fit.deviation_cell(self, row: Row) -> Text {
 // What a vial reads. `status` is what a sample that reads this gets between passing controls.
 data Estimate { value: Quotient? = none, number: Text = "", status: Text, causes: List<Text> }
 
-fn estimate(row: Row, fitted: Fit) -> Estimate {
+fn estimate(row: Row, used: [Row], fitted: Fit) -> Estimate {
   if row.standard.units == 0 {
     return Estimate { status: "invalid", causes: ["no internal standard peak"] }
   }
@@ -173,7 +173,7 @@ fn estimate(row: Row, fitted: Fit) -> Estimate {
   :line(line) = fitted else return Estimate { status: "invalid", causes: [fitted.title()] }
   if row.area.units == 0 { return Estimate { status: "too low", causes: ["no peak"] } }
   value = line.read(row)
-  if line.outside(value) is some(status) {
+  if (line.outside(value) else row.beyond_all(used)) is some(status) {
     return Estimate { value, status, causes: ["{status} for the calibrated range"] }
   }
 
@@ -187,10 +187,15 @@ fn Line.outside(self, value: Quotient) -> Text? {
   if @high.value().is_under(value) { "too high" } else { none }
 }
 
+fn Row.beyond_all(self, used: [Row]) -> Text? {
+  if used.all(each => @ratio().is_under(each.ratio())) { return "too low" }
+  if used.all(each => each.ratio().is_under(@ratio())) { "too high" } else { none }
+}
+
 data Outcome { number: Text = "", status: Text, causes: List<Text> }
 
-fn control_outcome(control: Row, fitted: Fit, percent: Amount) -> Outcome {
-  Estimate { value, number, causes, .. } = estimate(control, fitted)
+fn control_outcome(control: Row, used: [Row], fitted: Fit, percent: Amount) -> Outcome {
+  Estimate { value, number, causes, .. } = estimate(control, used, fitted)
   known = control.known
     else return Outcome { number, status: "fail", causes: causes + ["no known concentration"] }
   read = value else return Outcome { status: "fail", causes }
@@ -207,7 +212,7 @@ fn outcome(rows: [Row], at: Int, used: [Row], fitted: Fit, percent: Amount) -> O
     return Outcome { status: "excluded", causes: ["excluded by the analyst ({reason})"] }
   }
 
-  if rows[at].kind == :control { return control_outcome(rows[at], fitted, percent) }
+  if rows[at].kind == :control { return control_outcome(rows[at], used, fitted, percent) }
   if rows[at].kind == :calibrant {
     if used.has(rows[at]) { return Outcome { status: "used", causes: [] } }
     reason = rows[at].reason_to_leave_out()
@@ -220,7 +225,7 @@ fn outcome(rows: [Row], at: Int, used: [Row], fitted: Fit, percent: Amount) -> O
     if outward.first_where(row => row.kind == :control) is some(control) {
       if control.reason is not none {
         faults.push("control {side} it was excluded ({control.name()}, line {control.line})")
-      } else if control_outcome(control, fitted, percent).status == "fail" {
+      } else if control_outcome(control, used, fitted, percent).status == "fail" {
         faults.push("control {side} it failed ({control.name()}, line {control.line})")
       }
     } else {
@@ -228,7 +233,7 @@ fn outcome(rows: [Row], at: Int, used: [Row], fitted: Fit, percent: Amount) -> O
     }
   }
 
-  Estimate { number, status, causes, .. } = estimate(rows[at], fitted)
+  Estimate { number, status, causes, .. } = estimate(rows[at], used, fitted)
   if not faults.is_empty() {
     return Outcome { status: "invalid", causes: causes + faults }
   }
