@@ -2,7 +2,7 @@
 
 ## Rules that must always hold
 1. A sample gets a number only if the nearest control before it and the nearest control after it, excluded or not, both pass for that compound. An excluded control never passes.
-2. No number is ever given outside the range of the calibrants that made the line. Such a result is marked too high or too low.
+2. No number is ever given outside the range of the calibrants that made the line, or to a vial whose ratio doesn't lie within theirs. Such a result is marked too high or too low.
 3. A vial with no internal standard peak gets no number, passes as no control and has no part in the line.
 4. A control that isn't excluded passes exactly when it reads within the analyst's tolerance, however far outside the range that is.
 5. Every rejection states its cause, and a sample with nothing against it is never withheld.
@@ -32,7 +32,7 @@
 - A sample with no peak for a compound is too low, whatever the line gives for a ratio of 0. A control with no peak fails.
 - A sample that's out of range and also lacks a passing control has the status invalid, since "too low" could be taken for a trusted result. Its causes list both.
 - Of no internal standard, no line and no peak, a sample or a control lists only the first that applies. A control that can't be read isn't also said to be outside the tolerance.
-- A control's reading is shown if it's inside the range, even if the control fails. Outside the range, its cause says too high or too low, even if it passes.
+- A control's reading is shown if it's inside the range and its ratio is within the used calibrants', even if the control fails. Otherwise its cause says too high or too low, even if it passes.
 - Decisions use the exact value. It's printed to six significant digits, with a tie going to the even digit and no trailing zeros, or to more digits if six would round it out of the range.
 - A control's reading gets no more digits for being close to the tolerance. At 10%, a control of 5 that reads 5.5000001 is shown as 5.5 and fails.
 - Without `--csv`, the report begins with a line such as `control tolerance: 7.5%`, then `calibrant tolerance: 15%` if that's given, then `weight: 1/x` unless it's `none`, and then an empty line. A tolerance is written as a known concentration is, with all its digits, no exponent and no trailing zeros. If an option is given twice, only its last value is read and shown, so `--weight 1/y --weight 1/x` is accepted.

@@ -46,6 +46,8 @@ For each compound, one line is fitted to the calibrants' area ratios, by least s
 
 A sample is `valid`, `too low`, `too high`, `invalid` or `excluded`, and only a valid one has a number. The arithmetic is exact, and a reading that's exactly at the tolerance or at an end of the range is inside it. `--csv` prints the same rows for other programs, without the settings or the calibration. [NOTES.md](NOTES.md) has the finer rules.
 
+A sample or a control that reads inside the range is still too low if its ratio is below every used calibrant's, and too high if it's above every one. It gets no number, but a control passes or fails by its reading alone. A ratio that equals the smallest or the largest is inside.
+
 | Exit code | Meaning |
 |-|-|
 | 0 | Every sample is valid for every compound. |
@@ -93,9 +95,9 @@ These are proved of each compound's analysis, from the areas that were read to t
 - Where there's a line, each used or rejected calibrant has the deviation that's defined above. No other vial has one.
 - No number is below the lowest usable calibrant, which is above 0. With any options, adding or removing a blank, whatever its areas and wherever it is in the run, changes neither the line nor any other vial's number or status.
 - A control passes exactly when it isn't excluded and reads within the tolerance.
-- A sample is `valid`, and gets a number, exactly when it reads inside the range and the nearest controls before and after it both pass. A control that failed or is excluded makes the samples on both sides `invalid`.
-- Between passing controls, a sample is `too high` exactly when it reads above the range, and `too low` exactly when it reads below it or has no peak. With no internal standard or no line, it's `invalid` whatever its area.
-- Every number is what the line gives for that vial's ratio, and is inside the range.
+- A sample is `valid`, and gets a number, exactly when it reads inside the range, its ratio is within the used calibrants', and the nearest controls before and after it both pass. A control that failed or is excluded makes the samples on both sides `invalid`.
+- Between passing controls, a sample is `too high` exactly when it reads above the range, or inside it with a ratio above every used calibrant's. It's `too low` exactly when it reads below the range, or inside it with a ratio below every used calibrant's, or has no peak. With no internal standard or no line, it's `invalid` whatever its area.
+- Every number is what the line gives for that vial's ratio, and is inside the range. That ratio is neither below every used calibrant's nor above every one.
 - A vial with no internal standard peak gets no number, is `invalid`, `fail`, `left out` or `excluded`, and has no part in the line or the range.
 - An excluded vial has the status `excluded`, no number, and its own reason as its only cause. No other vial has that status.
 - The line, and every other vial's number and status, are what they'd be if an excluded calibrant's or sample's row were deleted. An excluded control can change only samples' numbers and statuses. Changing an excluded vial's areas changes neither the line nor any vial's number, deviation, status or set of causes.

@@ -52,7 +52,7 @@ pub spec fn is_made_from(
 ) -> Bool {
   opaque
   is_outcome(calibration, points_of(used, method.weight), usable, method.calibrant_tolerance)
-    and if calibration is :fitted(line) { line.has_range_of(used) }
+    and if calibration is :fitted(line) { line.has_range_of(used) and line.has_ratios_of(used) }
 }
 
 pub fn calibrate(injections: [Injection], method: Method = Method {}) -> Calibrated {

@@ -6,12 +6,14 @@ import ./rational { Rational }
 import ./weight { Weight }
 
 // ratio = slope * concentration + intercept. The calibrated range is `low` to `high`, with both
-// ends included.
+// ends included. The calibrants' own ratios run from `low_ratio` to `high_ratio`.
 pub type Line {
   pub readonly slope: Fraction,
   pub readonly intercept: Fraction,
   pub readonly low: Fraction,
   pub readonly high: Fraction,
+  pub readonly low_ratio: Fraction,
+  pub readonly high_ratio: Fraction,
 }
   claim @slope.top() > 0
 
@@ -80,6 +82,21 @@ pub spec fn Line.has_range_of(self, injections: [Injection]) -> Bool {
     }
 }
 
+pub spec fn is_calibrant_ratio(injections: [Injection], ratio: Fraction) -> Bool {
+  any injection in injections {
+    is_usable(injection) and exact_ratio(injection) == rational.of(ratio)
+  }
+}
+
+// Whether the ratios run from the usable calibrants' smallest to their largest, and no further.
+pub spec fn Line.has_ratios_of(self, injections: [Injection]) -> Bool {
+  is_calibrant_ratio(injections, @low_ratio)
+    and is_calibrant_ratio(injections, @high_ratio)
+    and every injection in injections {
+      if is_usable(injection) { @covers_ratio(exact_ratio(injection)) }
+    }
+}
+
 // Whether the line is the least-squares fit, or else the reason given for having none is true.
 pub spec fn is_fit_of(calibration: Calibration, points: [ExactPoint]) -> Bool {
   match calibration {
@@ -93,37 +110,47 @@ pub spec fn is_fit_of(calibration: Calibration, points: [ExactPoint]) -> Bool {
 }
 
 pub fn fit(points: [Point]) -> Calibration {
-  claim if result is :fitted(line) { is_range_of(points, line.low, line.high) }
+  claim if result is :fitted(line) { line.spans(points) }
   claim is_fit_of(result, exact_points(points))
 
-  (low, high) = range_of(points) else return :unfit(:too_few_levels)
+  (low, high) = range_of(points.map(each => each.known)) else return :unfit(:too_few_levels)
+  (low_ratio, high_ratio) =
+    range_of(points.map(each => each.ratio)) else return :unfit(:too_few_levels)
   (slope, intercept) = least_squares.solve(points) else return :unfit(:too_few_levels)
   if not slope.is_positive() { return :unfit(:not_rising) }
-  :fitted(Line { slope, intercept, low, high })
+  :fitted(Line { slope, intercept, low, high, low_ratio, high_ratio })
 }
 
-pub spec fn is_range_of(points: [Point], low: Fraction, high: Fraction) -> Bool {
-  points.any(each => each.known == low)
-    and points.any(each => each.known == high)
-    and every each in points { at_most(low, each.known) and at_most(each.known, high) }
+pub spec fn Line.spans(self, points: [Point]) -> Bool {
+  points.any(each => each.known == @low)
+    and points.any(each => each.known == @high)
+    and points.any(each => each.ratio == @low_ratio)
+    and points.any(each => each.ratio == @high_ratio)
+    and every each in points {
+      @covers(each.known) and @covers_ratio(rational.of(each.ratio))
+    }
 }
 
-// Returns the lowest and the highest concentration.
-pub fn range_of(points: [Point]) -> (Fraction, Fraction)? {
-  claim (result is none) == points.is_empty()
-  claim if result is some((low, high)) { is_range_of(points, low, high) }
-
-  if points.is_empty() { return none }
-  var lowest = 0, highest = 0
-  for at, each in points {
-    invariant every done in 0..at { at_most(points[lowest].known, points[done].known) }
-    invariant every done in 0..at { at_most(points[done].known, points[highest].known) }
-
-    if each.known.is_below(points[lowest].known) { lowest = at }
-    if points[highest].known.is_below(each.known) { highest = at }
+// Returns the lowest and the highest value.
+pub fn range_of(values: [Fraction]) -> (Fraction, Fraction)? {
+  claim (result is none) == values.is_empty()
+  claim if result is some((low, high)) {
+    values.has(low)
+      and values.has(high)
+      and every value in values { at_most(low, value) and at_most(value, high) }
   }
 
-  (points[lowest].known, points[highest].known)
+  if values.is_empty() { return none }
+  var lowest = 0, highest = 0
+  for at, value in values {
+    invariant every done in 0..at { at_most(values[lowest], values[done]) }
+    invariant every done in 0..at { at_most(values[done], values[highest]) }
+
+    if value.is_below(values[lowest]) { lowest = at }
+    if values[highest].is_below(value) { highest = at }
+  }
+
+  (values[lowest], values[highest])
 }
 
 // Returns the concentration at which the line has this ratio, even if that's outside the range.
@@ -149,4 +176,8 @@ pub spec fn Line.has_ratio_at(self, concentration: Fraction, top: Int, bottom: I
 
 pub spec fn Line.covers(self, concentration: Fraction) -> Bool {
   at_most(@low, concentration) and at_most(concentration, @high)
+}
+
+pub spec fn Line.covers_ratio(self, ratio: Rational) -> Bool {
+  rational.of(@low_ratio).is_at_most(ratio) and ratio.is_at_most(rational.of(@high_ratio))
 }

@@ -1,12 +1,14 @@
 // Turns one injection's areas into a concentration, before any control is considered.
-import ./calibration { Calibration, FitProblem, Line, is_usable, point }
+import ./calibration { Calibration, FitProblem, Line, exact_ratio, is_usable, point }
 import ./fraction { Fraction, at_most }
 import ./injection { Injection }
+import ./rational
 
 // Why an injection's areas give no concentration at all.
 pub type Unreadable = no_standard | no_line(FitProblem) | no_peak
 
-// A value outside the range is kept only so that a control can be judged by it.
+// A reading is too low or too high if its value is outside the range, or else if its ratio is
+// outside the calibrants'. Its value is then kept only so that a control can be judged by it.
 pub type Reading =
   | in_range(Fraction)
   | too_low(Fraction)
@@ -32,9 +34,21 @@ pub spec fn is_reading_of(
     :unfit(problem) => reading == :unreadable(:no_line(problem))
     :fitted(_) if injection.area.top() <= 0 => reading == :unreadable(:no_peak)
     :fitted(line) => match reading {
-      :in_range(value) => is_on_line(line, value, injection) and line.covers(value)
-      :too_low(value) => is_on_line(line, value, injection) and not at_most(line.low, value)
-      :too_high(value) => is_on_line(line, value, injection) and not at_most(value, line.high)
+      :in_range(value) => is_on_line(line, value, injection)
+        and line.covers(value)
+        and line.covers_ratio(exact_ratio(injection))
+      :too_low(value) => is_on_line(line, value, injection)
+        and if line.covers(value) {
+          not rational.of(line.low_ratio).is_at_most(exact_ratio(injection))
+        } else {
+          not at_most(line.low, value)
+        }
+      :too_high(value) => is_on_line(line, value, injection)
+        and if line.covers(value) {
+          not exact_ratio(injection).is_at_most(rational.of(line.high_ratio))
+        } else {
+          not at_most(value, line.high)
+        }
       :unreadable(_) => false
     }
   }
@@ -48,7 +62,7 @@ pub fn measure(injection: Injection, calibration: Calibration) -> Reading {
     :unfit(problem) => :unreadable(:no_line(problem))
     // A line with a negative intercept would otherwise find a compound that isn't there.
     :fitted(_) if not injection.has_peak() => :unreadable(:no_peak)
-    :fitted(line) => place_in_range(line.concentration(ratio), line)
+    :fitted(line) => place_in_range(ratio, line)
   }
 }
 
@@ -69,8 +83,13 @@ pub fn deviation(injection: Injection, calibration: Calibration) -> Fraction? {
   line.concentration(usable.ratio).minus(usable.known).times(Fraction.of(100)).over(usable.known)
 }
 
-fn place_in_range(take value: Fraction, line: Line) -> Reading {
+fn place_in_range(ratio: Fraction, line: Line) -> Reading {
+  value = line.concentration(ratio)
   if value.is_below(line.low) { return :too_low(value) }
   if line.high.is_below(value) { return :too_high(value) }
+
+  // A line that fits one end badly can put a ratio inside the range that no calibrant came near.
+  if ratio.is_below(line.low_ratio) { return :too_low(value) }
+  if line.high_ratio.is_below(ratio) { return :too_high(value) }
   :in_range(value)
 }

@@ -24,6 +24,6 @@ test "nothing is read without an internal standard or a line" {
 
 test "no peak gives no concentration, even where the line crosses 0 inside the range" {
   curved = calibrate([calibrant("1", "1"), calibrant("2", "1"), calibrant("3", "100")]).calibration
-  expect measure(sample("0.001"), curved) is :in_range(_)
+  expect measure(sample("0.001"), curved) is :too_low(value) and number("1").is_below(value)
   expect measure(sample("0"), curved) == :unreadable(:no_peak)
 }

@@ -1,5 +1,5 @@
 // Rejects the calibrants that are outside the calibrant tolerance, one at a time.
-import ./calibration { Calibration, Line, fit, is_fit_of, is_range_of }
+import ./calibration { Calibration, Line, fit, is_fit_of }
 import ./controls
 import ./fraction { Fraction }
 import ./least_squares { ExactPoint, Point, exact_points }
@@ -112,7 +112,7 @@ pub spec fn error_without(points: [Point], rejected: [Int], at: Int) -> Rational
 pub fn screen(points: [Point], tolerance_percent: Fraction?) -> Screening {
   spec used = remaining(points, result.rejected)
   claim is_outcome(result.calibration, exact_points(used), points.size, tolerance_percent)
-  claim if result.calibration is :fitted(line) { is_range_of(used, line.low, line.high) }
+  claim if result.calibration is :fitted(line) { line.spans(used) }
   claim if tolerance_percent is none { result.rejected.size == 0 }
   claim every turn, position in result.rejected {
     tolerance_percent is some(percent)
@@ -140,7 +140,7 @@ fn next_step(points: [Point], rejected: [Size], percent: Fraction) -> Step {
     is_outcome(calibration, exact_points(used), points.size, percent)
   }
 
-  claim if result is :stop(:fitted(line)) { is_range_of(used, line.low, line.high) }
+  claim if result is :stop(:fitted(line)) { line.spans(used) }
   claim if result is :reject(position) { is_next_to_reject(points, rejected, position, percent) }
 
   rest = without(points, rejected)
@@ -211,6 +211,6 @@ fn without(points: [Point], rejected: [Size]) -> List<Point> {
 fn spans_three_levels(points: [Point]) -> Bool {
   claim result == has_three_levels(exact_points(points))
 
-  (low, high) = calibration.range_of(points) else return false
+  (low, high) = calibration.range_of(points.map(each => each.known)) else return false
   points.any(each => low.is_below(each.known) and each.known.is_below(high))
 }
