@@ -1117,3 +1117,22 @@ test "a blank or a rejected calibrant doesn't vouch for a small ratio" with scen
       == CommandResult { exit_code: 1, stdout }
   })
 }
+
+test "ditto marks can't hide a failed control, however the line between them ends" with scenarios {
+  input = """
+    vial,type,internal standard,a area,a known,exclusion reason
+    C1,calibrant,100,100,1,
+    C2,calibrant,100,1000,10,
+    Q1,control,100,500,5,
+    S1,sample,100,300,,
+    S2,sample,100,300,,"{each("\r", "\n", "\r\n")}Q2,control,100,900,5,"
+    Q3,control,100,500,5,
+
+    """
+  with_tool(() => {
+    expect run_command("- --tolerance 10", input: input) == CommandResult {
+      exit_code: 2,
+      stderr: "quantify: line 6: a cell has both a comma and a line break: a quote may be unclosed, and would hide the rows after it\n",
+    }
+  })
+}
