@@ -92,7 +92,7 @@ test "ditto marks can't hide the control between them" {
 }
 
 // The proofs start from the vials that were read, so they can't see one that's lost on the way.
-test "wherever two stray quotes land, the file is refused or each line is still a vial" {
+test "wherever two stray quotes land and however lines end, the file is refused or has every vial" {
   lines: List<Text> = each(
     [header, "S,sample,2,1,", "Q, control ,2,1,1", " S ,sample,2,1,"],
     [
@@ -102,7 +102,8 @@ test "wherever two stray quotes land, the file is refused or each line is still 
       "sample,1,,2, S ",
     ],
   )
-  file = lines.join(each("\n", "\r\n"))
+  var file = copy lines[0]
+  for line in lines[1..] { file.add(each("\n", "\r\n", "\r") + line) }
   for first in 0..=file.size {
     for second in first..=file.size {
       compounds = parse("{file[..first]}\"{file[first..second]}\"{file[second..]}") catch _ {
