@@ -17,6 +17,7 @@
 14. An excluded vial never gets a number, and changing its areas to other numbers changes nothing in the report.
 15. Every excluded vial is listed for every compound, with its reason as its only cause.
 16. The run is quantified without its excluded calibrants and samples, so the rules above don't count them as calibrants or samples. Every other vial has the number and status that it would have if their rows were deleted.
+17. Stray quotes never hide a row.
 
 ## Other rules
 - All of a compound's calibrants make one line, wherever they are in the run. Calibrants need no controls around them, and don't count as controls.
@@ -40,7 +41,7 @@
 - A number in the file is 0 or more, has no sign (not even as -0), has a decimal point and not a comma, and may have an exponent from -999 to 999. There's no limit on its digits, or on the count of calibrants.
 - The file is UTF-8. Columns may be in any order, headings and types in any case, and spaces around a cell are ignored. So are empty columns with no heading, and rows of nothing but commas and spaces, even above the headings. Any other column is refused, and so is any other row with more or fewer cells than the headings.
 - A file is refused if it has no vials, if a sample has a known concentration, or if a control's is 0. An excluded vial counts for all three, so a file whose vials are all excluded is accepted.
-- A file is refused if a cell has both a line break and a comma, since two stray quotes would otherwise hide the rows between them.
+- The message about a cell with both a comma and a line break gives the line where that cell's row starts.
 - A reason is printed as a vial's name is in a cause: the tables replace its control characters, and `--csv` keeps them.
 - Vials may share a name. The report tells them apart by their line in the file.
 - `--csv` output is for other programs. It has no tolerance or weight lines and no byte-order mark, and keeps control characters in names. A name that a spreadsheet would run as a formula gets a ' in front, and a negative deviation doesn't.

@@ -26,6 +26,7 @@ It's a CSV file with one row for each vial, in run order, like [examples/run.csv
 - Each compound has two columns: `NAME area`, and `NAME known` for a calibrant's or a control's concentration. Results are in the same unit.
 - An area that's empty or 0 means that there was no peak.
 - A calibrant whose known concentration is 0 is a blank. It's `left out` of that compound's line and range.
+- A cell may have a comma or a line break (LF, CR LF or a lone CR), but one with both gets the file refused. Two stray quotes, such as ditto marks, would otherwise hide the rows between them.
 - One more column, `exclusion reason`, is optional. See [Excluding a spoiled vial](#excluding-a-spoiled-vial).
 
 ## The report

@@ -44,7 +44,7 @@ fn next_row(edit reader: csv.Reader) -> Bool {
     if reader.row.any(may_hide_rows) {
       fail bad_line(
         reader.line,
-        "a quote isn't closed on its line, and would hide the rows after it",
+        "a cell has both a comma and a line break: a quote may be unclosed, and would hide the rows after it",
       )
     }
 
@@ -56,7 +56,7 @@ fn next_row(edit reader: csv.Reader) -> Bool {
 
 // Two stray quotes, such as ditto marks, make one cell of all the rows between them. A name may
 // have a line break or a comma, but with both it can't be told from those rows.
-fn may_hide_rows(cell: Text) -> Bool { cell.has('\n') and cell.has(',') }
+fn may_hide_rows(cell: Text) -> Bool { cell.has(',') and (cell.has('\n') or cell.has('\r')) }
 
 type Row { line_number: Int, headings: [Text], cells: [Text] }
 

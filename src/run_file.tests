@@ -1,6 +1,7 @@
 import tasks
 
 const header = "vial,type,internal standard,a area,a known"
+const hidden_rows = "a cell has both a comma and a line break: a quote may be unclosed, and would hide the rows after it"
 
 fn describe(injection: Injection) -> Text {
   role = match injection.role {
@@ -87,8 +88,7 @@ test "ditto marks can't hide the control between them" {
     QC,control,100,90,5
     ",sample,100,30,
     """
-  expect refusal("{header}\n{vials}")
-    == "line 3: a quote isn't closed on its line, and would hide the rows after it"
+  expect refusal("{header}\n{vials}") == "line 3: {hidden_rows}"
 }
 
 // The proofs start from the vials that were read, so they can't see one that's lost on the way.
@@ -119,6 +119,15 @@ test "a name may have a line break or a comma" {
   compounds = parse("{header}\n\"Well\nnorth\",sample,2,1,\n\"Well, south\",sample,2,1,")
   expect compounds[0].injections.map(describe)
     == ["2 Well\nnorth sample 1/2", "4 Well, south sample 1/2"]
+}
+
+test "any cell that has both a comma and a line break is refused, even if it's properly quoted" {
+  line_break = each("\n", "\r\n", "\r")
+  cell = each("\"cracked, leaked{line_break}rerun\"", " \"{line_break},\" ")
+  expect refusal("{header},exclusion reason\nS,sample,2,1,,{cell}") == "line 2: {hidden_rows}"
+  expect refusal("{header}\n{cell},sample,2,1,") == "line 2: {hidden_rows}"
+  expect refusal("{header},{cell}\nS,sample,2,1,,") == "line 1: {hidden_rows}"
+  expect refusal("{header},exclusion reason\n\"S,1\",sample,2,1,,\"a{line_break}b\"") == "accepted"
 }
 
 test "spaces around a cell are ignored, even if it's in quotes" {
@@ -155,6 +164,5 @@ test "an excluded vial's cells are checked as any others are" {
 
 test "ditto marks for a reason can't hide the control between them" {
   vials = "S,sample,1,1,,leak\nT,sample,1,1,,\"\nQ,control,1,9,5,\nU,sample,1,1,,\""
-  expect refusal("{header},exclusion reason\n{vials}")
-    == "line 3: a quote isn't closed on its line, and would hide the rows after it"
+  expect refusal("{header},exclusion reason\n{vials}") == "line 3: {hidden_rows}"
 }
