@@ -1136,3 +1136,30 @@ test "ditto marks can't hide a failed control, however the line between them end
     }
   })
 }
+
+test "a reason that can't be seen excludes nothing" with scenarios {
+  input = """
+    vial,type,internal standard,a area,a known,exclusion reason
+    C1,calibrant,100,100,1,\u{feff}
+    C2,calibrant,100,1000,10,
+    Q1,control,100,500,5,
+    S1,sample,100,300,,\u{200b}
+    Q2,control,100,500,5,\u{200e} \u{ad}\u{2060}
+
+    """
+  stdout = """
+    control tolerance: 10%
+
+    a: ratio = 1 * concentration + 0, calibrated from 1 to 10
+    line  vial  type       known  concentration  status  cause
+       2  C1    calibrant      1                 used
+       3  C2    calibrant     10                 used
+       4  Q1    control        5              5  pass
+       5  S1    sample                        3  valid
+       6  Q2    control        5              5  pass
+
+    """
+  with_tool(() => {
+    expect run_command("- --tolerance 10", input: input) == CommandResult { exit_code: 0, stdout }
+  })
+}
