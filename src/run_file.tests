@@ -149,6 +149,34 @@ test "any text is a reason to exclude a vial, for every compound, and spaces are
     == ["2 S excluded sample ({reason}) 1/2", "3 T sample 1/2"]
 }
 
+// The characters other than spaces that README.md lists, as the first and last of each range.
+const unseen: List<(Int, Int)> = [
+  (0xad, 0xad),
+  (0x200b, 0x200f),
+  (0x202a, 0x202e),
+  (0x2060, 0x206f),
+  (0xfeff, 0xfeff),
+]
+
+test "a reason is empty exactly when none of it can be seen, and is otherwise kept whole" {
+  (before, after) = each(("", ""), ("\u{200b} ", "\u{a0}\u{feff}"))
+  for code in 0..0x1_0100 {
+    char = Char.of(u32(code)) else continue
+    reason = "{before}{char}{after}"
+    row = "S,sample,2,1,,\"{reason.replace("\"", "\"\"")}\""
+    is_empty = char.is_space() or unseen.any(((first, last)) => first <= code <= last)
+    expect parse("{header},exclusion reason\n{row}")[0].injections.map(describe)
+      == [if is_empty { "2 S sample 1/2" } else { "2 S excluded sample ({reason}) 1/2" }]
+  }
+}
+
+test "a row with nothing but an empty reason is blank, but no other cell is read that way" {
+  start = "{header},exclusion reason\nS,sample,2,1,,\n"
+  expect parse("{start},,,,,\u{200b}")[0].injections.map(describe) == ["2 S sample 1/2"]
+  expect refusal(start + each(",,,,,leak", "\u{200b},,,,,")).starts_with("line 3: type is ")
+  expect refusal("{start}T,sample,2,\u{200b},,").starts_with("line 3: a area is ")
+}
+
 test "an excluded vial's cells are checked as any others are" {
   row = each(
     "Q,qc,1,1,1",
