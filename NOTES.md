@@ -42,6 +42,7 @@
 - The file is UTF-8. Columns may be in any order, headings and types in any case, and spaces around a cell are ignored. So are empty columns with no heading, and rows of nothing but commas and spaces, even above the headings. Any other column is refused, and so is any other row with more or fewer cells than the headings.
 - A file is refused if it has no vials, if a sample has a known concentration, or if a control's is 0. An excluded vial counts for all three, so a file whose vials are all excluded is accepted.
 - The message about a cell with both a comma and a line break gives the line where that cell's row starts.
+- A row that has nothing but a reason that counts as empty is ignored, as a row of commas is. In any other column, the characters that can't be seen still count.
 - A reason is printed as a vial's name is in a cause: the tables replace its control characters, and `--csv` keeps them.
 - Vials may share a name. The report tells them apart by their line in the file.
 - `--csv` output is for other programs. It has no tolerance or weight lines and no byte-order mark, and keeps control characters in names. A name that a spreadsheet would run as a formula gets a ' in front, and a negative deviation doesn't.

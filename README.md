@@ -60,7 +60,7 @@ A sample or a control that reads inside the range is still too low if its ratio 
 **The exit code speaks only of samples.** A run with no samples exits with 0 even if its controls or its calibration fail, so a script that checks an instrument has to read the controls' statuses.
 
 ## Excluding a spoiled vial
-Any text in the column `exclusion reason`, even `no` or `0`, excludes that row's vial for every compound. A cell that's empty, or has only spaces, excludes nothing.
+Any text in the column `exclusion reason`, even `no` or `0`, excludes that row's vial for every compound. A cell excludes nothing if it's empty, or has nothing but spaces and these characters that can't be seen: U+00AD, U+200B to U+200F, U+202A to U+202E, U+2060 to U+206F and U+FEFF. Any other character is a reason, even if it can't be seen either.
 
     vial,type,internal standard,caffeine area,caffeine known,exclusion reason
     Tea,sample,49650,31780,,cracked cap

@@ -29,7 +29,7 @@ fn read_compounds(text: Str) -> List<Compound> {
   headings = copy reader.row
   layout = columns.find(headings)
   var compounds = layout.compounds.map(each => Compound { name: each.name, injections: [] })
-  while next_row(edit reader) {
+  while next_row(edit reader, layout.exclusion_reason) {
     row = Row { line_number: reader.line, headings, cells: reader.row }
     row.add_to(edit compounds, layout)
   }
@@ -39,7 +39,7 @@ fn read_compounds(text: Str) -> List<Compound> {
 }
 
 // Moves to the next row that isn't blank. Spreadsheets leave rows that have nothing but commas.
-fn next_row(edit reader: csv.Reader) -> Bool {
+fn next_row(edit reader: csv.Reader, reason_column: Size? = none) -> Bool {
   while reader.next() {
     if reader.row.any(may_hide_rows) {
       fail bad_line(
@@ -48,7 +48,15 @@ fn next_row(edit reader: csv.Reader) -> Bool {
       )
     }
 
-    if reader.row.any(cell => not unicode.trim(cell).is_empty()) { return true }
+    for at, cell in reader.row {
+      is_empty = if at == reason_column {
+        is_empty_reason(cell)
+      } else {
+        unicode.trim(cell).is_empty()
+      }
+
+      if not is_empty { return true }
+    }
   }
 
   false
@@ -57,6 +65,17 @@ fn next_row(edit reader: csv.Reader) -> Bool {
 // Two stray quotes, such as ditto marks, make one cell of all the rows between them. A name may
 // have a line break or a comma, but with both it can't be told from those rows.
 fn may_hide_rows(cell: Text) -> Bool { cell.has(',') and (cell.has('\n') or cell.has('\r')) }
+
+fn is_empty_reason(cell: Str) -> Bool { unicode.trim_where(cell, is_unseen).is_empty() }
+
+// Pasting can leave these in a cell that looks empty.
+fn is_unseen(char: Char) -> Bool {
+  match char {
+    '\u{ad}' | '\u{feff}' => true
+    '\u{200b}'..='\u{200f}' | '\u{202a}'..='\u{202e}' | '\u{2060}'..='\u{206f}' => true
+    else => char.is_space()
+  }
+}
 
 type Row { line_number: Int, headings: [Text], cells: [Text] }
 
@@ -75,9 +94,10 @@ fn Row.add_to(self, edit compounds: List<Compound>, layout: Columns) {
     else fail @bad_cell(layout.role, "expected calibrant, control or sample")
   standard_area = @area(layout.standard_area)
   reason = if layout.exclusion_reason is some(column) { @cell(column) } else { "" }
+  is_excluded = not is_empty_reason(reason)
   for at, compound in layout.compounds {
     var role = @role(vial_type, compound.known)
-    if not reason.is_empty() {
+    if is_excluded {
       role = :excluded(Exclusion { vial_type, known: role.known(), reason })
     }
 
