@@ -1163,3 +1163,38 @@ test "a reason that can't be seen excludes nothing" with scenarios {
     expect run_command("- --tolerance 10", input: input) == CommandResult { exit_code: 0, stdout }
   })
 }
+
+test "spaces before area or known are no part of a compound's name" with scenarios {
+  input = """
+    vial,type,internal standard,a  area,a known,vitamin C area,vitamin C   known
+    C1,calibrant,100,100,1,200,1
+    C2,calibrant,100,1000,10,2000,10
+    Q1,control,100,500,5,1000,5
+    S1,sample,100,300,,800,
+    Q2,control,100,500,5,1000,5
+
+    """
+  stdout = """
+    control tolerance: 10%
+
+    a: ratio = 1 * concentration + 0, calibrated from 1 to 10
+    line  vial  type       known  concentration  status  cause
+       2  C1    calibrant      1                 used
+       3  C2    calibrant     10                 used
+       4  Q1    control        5              5  pass
+       5  S1    sample                        3  valid
+       6  Q2    control        5              5  pass
+
+    vitamin C: ratio = 2 * concentration + 0, calibrated from 1 to 10
+    line  vial  type       known  concentration  status  cause
+       2  C1    calibrant      1                 used
+       3  C2    calibrant     10                 used
+       4  Q1    control        5              5  pass
+       5  S1    sample                        4  valid
+       6  Q2    control        5              5  pass
+
+    """
+  with_tool(() => {
+    expect run_command("- --tolerance 10", input: input) == CommandResult { exit_code: 0, stdout }
+  })
+}
