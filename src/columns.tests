@@ -31,3 +31,26 @@ test "there may be one column of exclusion reasons" {
   expect find_in("exclusion reason,{others},Exclusion Reason") fails :repeated("Exclusion Reason")
   expect find_in("{others},exclusion") fails :unknown("exclusion")
 }
+
+const gaps: List<Text> = [" ", "  ", "   ", "\t", "\u{a0}", " \u{a0}", "\u{2003} "]
+
+test "any spaces before area or known are read as one is" {
+  name = each("a", "vitamin  C", "é", "peak  area", "known", "type")
+  (before_area, before_known) = (each(gaps), each(gaps))
+  header = "vial,type,internal standard,{name}{before_known}KNOWN, {name}{before_area}Area "
+  expect find_in(header).compounds == [CompoundColumns { name, area: 4, known: 3 }]
+}
+
+test "headings that differ only in those spaces are one column twice" {
+  heading = "a{each(gaps)}{each("area", "known")}"
+  expect find_in("vial,type,internal standard,a area,a known,{heading}") fails :repeated(heading)
+}
+
+test "spaces inside a name, or inside any other heading, still count" {
+  start = "vial,type,internal standard"
+  expect find_in("{start},a  b  area,a b known") fails :missing("a  b known")
+  expect find_in("{start},a b area,a b known,a  b area,a  b known").compounds.map(each => each.name)
+    == ["a b", "a  b"]
+  expect find_in("vial,type,internal  standard,a area,a known") fails :missing("internal standard")
+  expect find_in("{start},a area,a known,exclusion  reason") fails :unknown("exclusion  reason")
+}
