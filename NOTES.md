@@ -40,6 +40,7 @@
 - The exit code speaks only of samples, so a run with none exits with 0 even if its controls or its calibration fail.
 - A number in the file is 0 or more, has no sign (not even as -0), has a decimal point and not a comma, and may have an exponent from -999 to 999. There's no limit on its digits, or on the count of calibrants.
 - The file is UTF-8. Columns may be in any order, headings and types in any case, and spaces around a cell are ignored. So are empty columns with no heading, and rows of nothing but commas and spaces, even above the headings. Any other column is refused, and so is any other row with more or fewer cells than the headings.
+- Any white space, such as a tab or a no-break space, counts as a space around a cell, in a reason, and before `area` or `known`.
 - A file is refused if it has no vials, if a sample has a known concentration, or if a control's is 0. An excluded vial counts for all three, so a file whose vials are all excluded is accepted.
 - The message about a cell with both a comma and a line break gives the line where that cell's row starts.
 - A row that has nothing but a reason that counts as empty is ignored, as a row of commas is. In any other column, the characters that can't be seen still count.

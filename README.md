@@ -23,7 +23,7 @@ It's a CSV file with one row for each vial, in run order, like [examples/run.csv
     Cola,sample,,9870,
 
 - `type` is `calibrant`, `control` or `sample`, and `internal standard` is that peak's area.
-- Each compound has two columns: `NAME area`, and `NAME known` for a calibrant's or a control's concentration. Results are in the same unit.
+- Each compound has two columns: `NAME area`, and `NAME known` for a calibrant's or a control's concentration. Results are in the same unit. Spaces before `area` or `known` are no part of the name, but spaces inside it count.
 - An area that's empty or 0 means that there was no peak.
 - A calibrant whose known concentration is 0 is a blank. It's `left out` of that compound's line and range.
 - A cell may have a comma or a line break (LF, CR LF or a lone CR), but one with both gets the file refused. Two stray quotes, such as ditto marks, would otherwise hide the rows between them.

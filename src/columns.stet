@@ -27,7 +27,7 @@ pub fn HeaderProblem.message(self) -> Text {
 pub fn find(headings: [Text]) -> Columns {
   var positions = Map<Text, Size>()
   for at, heading in headings {
-    key = unicode.name_key(heading)
+    key = key_of(heading)
     if key.is_empty() { continue }
     if positions.has(key) { fail HeaderProblem.repeated(unicode.trim(heading)) }
     positions[key] = at
@@ -36,12 +36,12 @@ pub fn find(headings: [Text]) -> Columns {
   vial = position_of("vial", positions)
   role = position_of("type", positions)
   standard_area = position_of("internal standard", positions)
-  exclusion_reason = positions.get(unicode.name_key("exclusion reason"))
+  exclusion_reason = positions.get(key_of("exclusion reason"))
   var compounds = List<CompoundColumns>()
   for key, at in positions {
     if at == vial or at == role or at == standard_area or at == exclusion_reason { continue }
     heading = unicode.trim(headings[at])
-    (name, _) = heading.cut_last(' ')
+    (name, _) = split_last_word(heading)
     if key.ends_with(" area") {
       known = position_of("{name} known", positions)
       compounds.push(CompoundColumns { name, area: at, known })
@@ -56,6 +56,20 @@ pub fn find(headings: [Text]) -> Columns {
   Columns { vial, role, standard_area, exclusion_reason, compounds }
 }
 
+// Headings with the same key are the same column. Any spaces before "area" or "known" count as one.
+fn key_of(heading: Str) -> Text {
+  (name, word) = split_last_word(heading)
+  unicode.name_key(
+    if unicode.name_key(word) is "area" | "known" { "{name} {word}" } else { heading }
+  )
+}
+
+// Neither part has spaces around it.
+fn split_last_word(heading: Str) -> (Str, Str) {
+  (rest, word) = unicode.split_suffix_where(unicode.trim(heading), char => not char.is_space())
+  (unicode.trim(rest), word)
+}
+
 fn position_of(heading: Str, positions: Map<Text, Size>) -> Size {
-  positions.get(unicode.name_key(heading)) else fail HeaderProblem.missing(heading)
+  positions.get(key_of(heading)) else fail HeaderProblem.missing(heading)
 }
