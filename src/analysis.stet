@@ -59,6 +59,7 @@ pub spec fn has_status(findings: [Finding], at: Size, status: Status) -> Bool {
 }
 
 pub spec fn has_ratio_at_most(a: Injection, b: Injection) -> Bool {
+  opaque
   a.standard_area.top() > 0
     and b.standard_area.top() > 0
     and exact_ratio(a).is_at_most(exact_ratio(b))
@@ -258,6 +259,23 @@ pub fn analyze(
     )
     :excluded(exclusion) => finding.of_excluded(exclusion.reason)
   })
+
+  prove every at, injection in injections { readings[at] == measure(injection, calibration) }
+  prove every at, found in findings { (found.status == :used) == is_used[at] }
+  prove every at, found in findings {
+    if found.concentration is some(value) { readings[at] == :in_range(value) }
+  }
+
+  prove every at, injection in injections {
+    if is_control(injection) {
+      match bracket(at, injections, readings, tolerance_percent) {
+        :passed => findings[at].status == :passed and injection.role is :control(_)
+        :failed(position) => position == at and findings[at].status == :failed
+        :excluded(position) => position == at and findings[at].status == :excluded
+        :missing => false
+      }
+    }
+  }
 
   Analysis { method, calibration, findings }
 }

@@ -35,29 +35,27 @@ pub proof fn bystander_changes_no_result(
 ) {
   require adds_bystander(run, longer, at), other < run.size
 
-  spec without = analyze(run, tolerance_percent, method).findings
-  spec with_bystander = analyze(longer, tolerance_percent, method).findings
-  claim analyze(longer, tolerance_percent, method).calibration
-    == analyze(run, tolerance_percent, method).calibration
+  spec was = analyze(run, tolerance_percent, method)
+  spec now = analyze(longer, tolerance_percent, method)
+  claim now.calibration == was.calibration
   claim if not (is_control(longer[at]) and run[other].role is :sample) {
-    with_bystander[moved(other, at)].status == without[other].status
-      and with_bystander[moved(other, at)].concentration == without[other].concentration
+    now.findings[moved(other, at)].status == was.findings[other].status
+      and now.findings[moved(other, at)].concentration == was.findings[other].concentration
   }
 
   bystander_changes_no_calibrant(run, longer, at, other, method)
-  shared = analyze(run, tolerance_percent, method).calibration
-  prove analyze(longer, tolerance_percent, method).calibration == shared
+  prove now.calibration == was.calibration
   prove every each in 0..run.size {
-    is_passed_control(run, without, each)
-      == is_passed_control(longer, with_bystander, moved(each, at))
+    is_passed_control(run, was.findings, each)
+      == is_passed_control(longer, now.findings, moved(each, at))
   } by {
     prove is_same_vial(run[each], longer[moved(each, at)])
   }
 
   prove is_same_vial(run[other], longer[moved(other, at)])
-  prove measure(run[other], shared) == measure(longer[moved(other, at)], shared)
+  prove measure(run[other], was.calibration) == measure(longer[moved(other, at)], was.calibration)
   if not is_control(longer[at]) {
-    bystander_changes_no_bracket(run, longer, at, other, without, with_bystander)
+    bystander_changes_no_bracket(run, longer, at, other, was.findings, now.findings)
   }
 }
 

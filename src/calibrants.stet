@@ -1,5 +1,5 @@
 // Decides which of a run's calibrants are used, and calibrates with those.
-import ./calibration { Calibration, is_usable, point, points_of }
+import ./calibration { Calibration, is_usable, is_usable_at_ratio, point, points_of }
 import ./fraction { Fraction }
 import ./injection { Injection }
 import ./least_squares { Point, exact_points }
@@ -28,6 +28,12 @@ pub spec fn used_of(injections: [Injection], is_used: [Bool]) -> [Injection] {
 pub spec fn is_used_at(injections: [Injection], is_used: [Bool], level: Fraction) -> Bool {
   any at, injection in injections {
     is_used.get(at) == true and injection.role == :calibrant(level)
+  }
+}
+
+pub spec fn is_used_at_ratio(injections: [Injection], is_used: [Bool], ratio: Fraction) -> Bool {
+  any at, injection in injections {
+    is_used.get(at) == true and is_usable_at_ratio(injection, ratio)
   }
 }
 
@@ -67,6 +73,8 @@ pub fn calibrate(injections: [Injection], method: Method = Method {}) -> Calibra
   claim if result.calibration is :fitted(line) {
     is_used_at(injections, result.is_used, line.low)
       and is_used_at(injections, result.is_used, line.high)
+      and is_used_at_ratio(injections, result.is_used, line.low_ratio)
+      and is_used_at_ratio(injections, result.is_used, line.high_ratio)
   }
 
   claim every at, injection in injections {
@@ -89,6 +97,8 @@ pub fn calibrate(injections: [Injection], method: Method = Method {}) -> Calibra
   proof used_are_remaining(injections, is_used, points, rejected, method.weight)
   proof points_match(points, injections, method.weight)
   proof points_match(remaining(points, rejected), used, method.weight)
+  proof ratios_match(remaining(points, rejected), used, method.weight)
+  prove if calibration is :fitted(line) { line.has_ratios_of(used) }
   Calibrated { calibration, is_used }
 }
 
@@ -145,6 +155,25 @@ proof fn points_match(points: [Point], injections: [Injection], weight: Weight) 
   if injections.last() is some(last) {
     count = if is_usable(last) { points.size - 1 } else { points.size }
     points_match(points[..count], injections[..injections.size - 1], weight)
+  }
+}
+
+proof fn ratios_match(points: [Point], injections: [Injection], weight: Weight) {
+  require are_points_of(points, injections, weight)
+  decreases injections.size
+  claim every each in points {
+    any injection in injections { is_usable_at_ratio(injection, each.ratio) }
+  }
+
+  claim every injection in injections {
+    if is_usable(injection) {
+      any each in points { is_usable_at_ratio(injection, each.ratio) }
+    }
+  }
+
+  if injections.last() is some(last) {
+    count = if is_usable(last) { points.size - 1 } else { points.size }
+    ratios_match(points[..count], injections[..injections.size - 1], weight)
   }
 }
 

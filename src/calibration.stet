@@ -82,16 +82,15 @@ pub spec fn Line.has_range_of(self, injections: [Injection]) -> Bool {
     }
 }
 
-pub spec fn is_calibrant_ratio(injections: [Injection], ratio: Fraction) -> Bool {
-  any injection in injections {
-    is_usable(injection) and exact_ratio(injection) == rational.of(ratio)
-  }
+pub spec fn is_usable_at_ratio(injection: Injection, ratio: Fraction) -> Bool {
+  is_usable(injection) and exact_ratio(injection) == rational.of(ratio)
 }
 
 // Whether the ratios run from the usable calibrants' smallest to their largest, and no further.
 pub spec fn Line.has_ratios_of(self, injections: [Injection]) -> Bool {
-  is_calibrant_ratio(injections, @low_ratio)
-    and is_calibrant_ratio(injections, @high_ratio)
+  opaque
+  injections.any(each => is_usable_at_ratio(each, @low_ratio))
+    and injections.any(each => is_usable_at_ratio(each, @high_ratio))
     and every injection in injections {
       if is_usable(injection) { @covers_ratio(exact_ratio(injection)) }
     }

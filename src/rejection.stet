@@ -211,6 +211,8 @@ fn without(points: [Point], rejected: [Size]) -> List<Point> {
 fn spans_three_levels(points: [Point]) -> Bool {
   claim result == has_three_levels(exact_points(points))
 
-  (low, high) = calibration.range_of(points.map(each => each.known)) else return false
-  points.any(each => low.is_below(each.known) and each.known.is_below(high))
+  levels = points.map(each => each.known)
+  proof levels_match(points, levels)
+  (low, high) = calibration.range_of(levels) else return false
+  levels.any(level => low.is_below(level) and level.is_below(high))
 }

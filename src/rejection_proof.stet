@@ -68,3 +68,13 @@ proof fn remaining_are_unrejected(points: [Point], rejected: [Int]) {
     remaining_are_unrejected(points[..points.size - 1], rejected)
   }
 }
+
+proof fn levels_match(points: [Point], levels: [Fraction]) {
+  require levels == points.map(each => each.known)
+  claim has_three_levels(exact_points(points)) == any middle in levels {
+    (any lower in levels { not fraction.at_most(middle, lower) })
+      and any higher in levels { not fraction.at_most(higher, middle) }
+  }
+
+  prove every at, level in levels { exact_points(points)[at].x == rational.of(level) }
+}
