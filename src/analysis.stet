@@ -59,7 +59,6 @@ pub spec fn has_status(findings: [Finding], at: Size, status: Status) -> Bool {
 }
 
 pub spec fn has_ratio_at_most(a: Injection, b: Injection) -> Bool {
-  opaque
   a.standard_area.top() > 0
     and b.standard_area.top() > 0
     and exact_ratio(a).is_at_most(exact_ratio(b))

@@ -29,7 +29,6 @@ pub spec fn is_reading_of(
   injection: Injection,
   calibration: Calibration,
 ) -> Bool {
-  opaque
   if injection.standard_area.top() <= 0 { return reading == :unreadable(:no_standard) }
   match calibration {
     :unfit(problem) => reading == :unreadable(:no_line(problem))
