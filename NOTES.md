@@ -31,7 +31,7 @@
 - A calibrant that's left out has no part in that compound's line or range, and counts neither toward its concentrations nor toward the quarter that may be rejected. The same vial may still be used for another compound.
 - A control with no known concentration for a compound fails for that compound.
 - A sample with no peak for a compound is too low, whatever the line gives for a ratio of 0. A control with no peak fails.
-- A sample that's out of range and also lacks a passing control has the status invalid, since "too low" could be taken for a trusted result. Its causes list both.
+- A sample that's too low or too high and also lacks a passing control has the status invalid, since "too low" could be taken for a trusted result. Its causes list both.
 - Of no internal standard, no line and no peak, a sample or a control lists only the first that applies. A control that can't be read isn't also said to be outside the tolerance.
 - A control's reading is shown if it's inside the range and its ratio is within the used calibrants', even if the control fails. Otherwise its cause says too high or too low, even if it passes.
 - Decisions use the exact value. It's printed to six significant digits, with a tie going to the even digit and no trailing zeros, or to more digits if six would round it out of the range.
@@ -46,4 +46,4 @@
 - A row that has nothing but a reason that counts as empty is ignored, as a row of commas is. In any other column, the characters that can't be seen still count.
 - A reason is printed as a vial's name is in a cause: the tables replace its control characters, and `--csv` keeps them.
 - Vials may share a name. The report tells them apart by their line in the file.
-- `--csv` output is for other programs. It has no tolerance or weight lines and no byte-order mark, and keeps control characters in names. A name that a spreadsheet would run as a formula gets a ' in front, and a negative deviation doesn't.
+- `--csv` output is for other programs. It has no tolerance or weight lines and no byte-order mark, and keeps control characters in names. A name or a reason gets a ' wherever a spreadsheet could take part of it for a formula, and a negative deviation doesn't.

@@ -24,7 +24,7 @@ It's a CSV file with one row for each vial, in run order, like [examples/run.csv
 
 - `type` is `calibrant`, `control` or `sample`, and `internal standard` is that peak's area.
 - Each compound has two columns: `NAME area`, and `NAME known` for a calibrant's or a control's concentration. Results are in the same unit. Spaces before `area` or `known` are no part of the name, but spaces inside it count.
-- An area that's empty or 0 means that there was no peak.
+- An area that's empty or 0 means that there was no peak. Any other area is a peak, so even a trace of internal standard counts as one.
 - A calibrant whose known concentration is 0 is a blank. It's `left out` of that compound's line and range.
 - A cell may have a comma or a line break (LF, CR LF or a lone CR), but one with both gets the file refused. Two stray quotes, such as ditto marks, would otherwise hide the rows between them.
 - One more column, `exclusion reason`, is optional. See [Excluding a spoiled vial](#excluding-a-spoiled-vial).
@@ -45,7 +45,7 @@ For each compound, one line is fitted to the calibrants' area ratios, by least s
        8  QC 2      control       25        24.7109  pass
        9  Cola      sample                           invalid   no internal standard peak; no control after it
 
-A sample is `valid`, `too low`, `too high`, `invalid` or `excluded`, and only a valid one has a number. The arithmetic is exact, and a reading that's exactly at the tolerance or at an end of the range is inside it. `--csv` prints the same rows for other programs, without the settings or the calibration. [NOTES.md](NOTES.md) has the finer rules.
+A sample is `valid`, `too low`, `too high`, `invalid` or `excluded`, and only a valid one has a number. The arithmetic is exact, and a reading that's exactly at the tolerance or at an end of the range is inside it. `--csv` prints the same rows for other programs, without the settings or the calibration. So that a spreadsheet won't run a formula, it may put a ' in front of or inside a name or a reason, as in `WT,'+DMSO`. [NOTES.md](NOTES.md) has the finer rules.
 
 A sample or a control that reads inside the range is still too low if its ratio is below every used calibrant's, and too high if it's above every one. It gets no number, but a control passes or fails by its reading alone. A ratio that equals the smallest or the largest is inside.
 
@@ -112,7 +112,7 @@ These are proved of the command:
 - If writing the report fails, the exit code is 3, unless a closed pipe has already ended the command.
 
 These are only tested:
-- Reading the options and the file, including which files are refused, that no row or compound is lost, that each compound gets its own columns, that a reason excludes its vial for every compound, and the value of each number.
+- Reading the options and the file, including which files are refused, that no row or compound is lost, that each compound gets its own columns, which reasons count as empty, that any other excludes its vial for every compound, that an excluded vial keeps its type, and the value of each number.
 - Printing the report, including that every compound's rows are printed, and that each row shows its own vial's number, deviation, status and causes.
 - Rounding, the words for each status and cause, the order of the causes, and the name and line that are shown for a failed or excluded control.
 - The exit codes for bad options and for a closed pipe.
