@@ -1,6 +1,7 @@
 // These tests run the real main on a simulated machine.
 import csv
 import server/scenarios { CommandResult, run_command, start_command }
+import ./command/tool { expect_refusal, expect_report, quantify }
 
 // The control reads 10% high for b.
 const run = """
@@ -13,7 +14,7 @@ const run = """
 
   """
 
-fn with_tool(scene: fn()) {
+fn with_run_file(scene: fn()) {
   scenarios.run(main, autostart: false, files: [("run.csv", run)], scene)
 }
 
@@ -38,7 +39,7 @@ test "a control that fails for one compound leaves the others valid" with scenar
        6  Q     control        5            5.5  fail     outside the tolerance
 
     """
-  with_tool(() => {
+  with_run_file(() => {
     expect run_command("run.csv --tolerance 9.99") == CommandResult { exit_code: 1, stdout }
     expect run_command("- -t 9.99%", input: run) == CommandResult { exit_code: 1, stdout }
   })
@@ -59,7 +60,7 @@ test "--csv prints the same rows under one header" with scenarios {
     b,6,Q,control,5,5.5,fail,outside the tolerance
 
     """
-  with_tool(() => {
+  with_run_file(() => {
     expect run_command("run.csv -t 5 --csv") == CommandResult { exit_code: 1, stdout }
   })
 }
@@ -87,10 +88,7 @@ test "a trace between a blank and the lowest calibrant is too low" with scenario
     a,8,Q2,control,5,5,pass,
 
     """
-  with_tool(() => {
-    expect run_command("- --tolerance 10 --csv", input: input)
-      == CommandResult { exit_code: 1, stdout }
-  })
+  expect_report("--tolerance 10 --csv", input, stdout, exit_code: 1)
 }
 
 test "a blank with a peak doesn't move the line" with scenarios {
@@ -114,10 +112,7 @@ test "a blank with a peak doesn't move the line" with scenarios {
     a,7,Q2,control,5,5,pass,
 
     """
-  with_tool(() => {
-    expect run_command("- --tolerance 10 --csv", input: input)
-      == CommandResult { exit_code: 0, stdout }
-  })
+  expect_report("--tolerance 10 --csv", input, stdout, exit_code: 0)
 }
 
 test "a blank and one other calibrant make no line" with scenarios {
@@ -135,10 +130,7 @@ test "a blank and one other calibrant make no line" with scenarios {
     a,4,Q1,control,5,,fail,no calibration (fewer than two usable calibrant levels)
 
     """
-  with_tool(() => {
-    expect run_command("- --tolerance 10 --csv", input: input)
-      == CommandResult { exit_code: 0, stdout }
-  })
+  expect_report("--tolerance 10 --csv", input, stdout, exit_code: 0)
 }
 
 test "a calibrant lists its first cause, and a control may pass far outside the range"
@@ -167,10 +159,7 @@ test "a calibrant lists its first cause, and a control may pass far outside the 
     a,9,Q2,control,5000,,pass,too high for the calibrated range
 
     """
-  with_tool(() => {
-    expect run_command("- --tolerance 10 --csv", input: input)
-      == CommandResult { exit_code: 0, stdout }
-  })
+  expect_report("--tolerance 10 --csv", input, stdout, exit_code: 0)
 }
 
 test "a vial that's a blank for one compound is used for another" with scenarios {
@@ -206,10 +195,7 @@ test "a vial that's a blank for one compound is used for another" with scenarios
        7  Q2    control        2           2.05  pass
 
     """
-  with_tool(() => {
-    expect run_command("- --tolerance 7.50%", input: input)
-      == CommandResult { exit_code: 1, stdout }
-  })
+  expect_report("--tolerance 7.50%", input, stdout, exit_code: 1)
 }
 
 test "the tolerance is stated without its exponent, even if there's no line" with scenarios {
@@ -228,9 +214,7 @@ test "the tolerance is stated without its exponent, even if there's no line" wit
        3  Q1    control        5                 fail    no calibration (fewer than two usable calibrant levels)
 
     """
-  with_tool(() => {
-    expect run_command("- --tolerance 1e1", input: input) == CommandResult { exit_code: 0, stdout }
-  })
+  expect_report("--tolerance 1e1", input, stdout, exit_code: 0)
 }
 
 test "the tolerance is stated with all its digits, no exponent and no trailing zeros"
@@ -243,14 +227,14 @@ test "the tolerance is stated with all its digits, no exponent and no trailing z
     ("1234567e2", "123456700"),
     ("9.99999999999999999999990", "9.9999999999999999999999"),
   )
-  with_tool(() => {
+  with_run_file(() => {
     expect run_command("run.csv -t {given}").stdout
       .starts_with("control tolerance: {stated}%\n\na: ")
   })
 }
 
 test "of two tolerances, the last is stated and judges the controls" with scenarios {
-  with_tool(() => {
+  with_run_file(() => {
     (strict, lenient) =
       (run_command("run.csv -t 20 --tolerance 5"), run_command("run.csv -t 5 -t 20"))
     expect strict.exit_code == 1 and strict.stdout.starts_with("control tolerance: 5%\n")
@@ -259,18 +243,18 @@ test "of two tolerances, the last is stated and judges the controls" with scenar
 }
 
 test "the exit code is 0 when every sample has its numbers" with scenarios {
-  with_tool(() => { expect run_command("run.csv --tolerance 10").exit_code == 0 })
+  with_run_file(() => { expect run_command("run.csv --tolerance 10").exit_code == 0 })
 }
 
 test "the tolerance has to be given, as a percentage" with scenarios {
-  with_tool(() => {
+  with_run_file(() => {
     result = run_command("run.csv{each("", " -t x", " --tolerance=-5", " -t 5%%")}")
     expect result.exit_code == 2 and result.stdout == "" and result.stderr.contains("-t")
   })
 }
 
 test "a file that can't be read or understood gives no results" with scenarios {
-  with_tool(() => {
+  with_run_file(() => {
     expect run_command("x -t 10")
       == CommandResult { exit_code: 2, stderr: "quantify: \"x\": no such file or folder\n" }
     expect run_command("- -t 10", input: "{run}B,blank,1,,,,") == CommandResult {
@@ -281,28 +265,24 @@ test "a file that can't be read or understood gives no results" with scenarios {
 }
 
 test "one bad cell anywhere refuses the whole file, and is named" with scenarios {
-  with_tool(() => {
-    rows = run.lines().map(line => line.split(',').map(cell => Text(cell)))
-    for bad in ["n.d.", "-1", "1,5", "1e1000"] {
-      for at in 1..rows.size {
-        // Any name will do for a vial, so its column is skipped.
-        for column in 1..rows[0].size {
-          var damaged = copy rows
-          damaged[at][column] = "\"{bad}\""
-          input = damaged.map(row => row.join(",")).join("\n")
-          result = run_command("- -t 10 --csv", input: input)
-          expect result.exit_code == 2 and result.stdout == ""
-          expect result.stderr.starts_with(
-            "quantify: line {at + 1}: {rows[0][column]} is \"{bad}\""
-          )
-        }
+  rows = run.lines().map(line => line.split(',').map(cell => Text(cell)))
+  for bad in ["n.d.", "-1", "1,5", "1e1000"] {
+    for at in 1..rows.size {
+      // Any name will do for a vial, so its column is skipped.
+      for column in 1..rows[0].size {
+        var damaged = copy rows
+        damaged[at][column] = "\"{bad}\""
+        input = damaged.map(row => row.join(",")).join("\n")
+        result = quantify("-t 10 --csv", input)
+        expect result.exit_code == 2 and result.stdout == ""
+        expect result.stderr.starts_with("quantify: line {at + 1}: {rows[0][column]} is \"{bad}\"")
       }
     }
-  })
+  }
 }
 
 test "a reader that goes away ends the tool with 141" with scenarios {
-  with_tool(() => {
+  with_run_file(() => {
     process = start_command("run.csv -t 10")
     process.close_output()
     expect process.wait_for_exit(1m) == 141
@@ -310,7 +290,7 @@ test "a reader that goes away ends the tool with 141" with scenarios {
 }
 
 test "a failed read, a failed write or a kill is never taken for a whole report" with scenarios {
-  with_tool(() => {
+  with_run_file(() => {
     whole = run_command("run.csv -t 5")
     simulate(() => {
       result = run_command("run.csv -t 5")
@@ -355,10 +335,7 @@ test "a weight is stated, and fits the line to the low calibrants too" with scen
        8  Q2    control      500        500.071  pass
 
     """
-  with_tool(() => {
-    expect run_command("- --tolerance 15 --weight 1/x^2", input: input)
-      == CommandResult { exit_code: 0, stdout }
-  })
+  expect_report("--tolerance 15 --weight 1/x^2", input, stdout, exit_code: 0)
 }
 
 test "of two weights the last counts, and --csv doesn't state it" with scenarios {
@@ -382,21 +359,18 @@ test "of two weights the last counts, and --csv doesn't state it" with scenarios
     a,7,Q2,control,2,1.99286,pass,
 
     """
-  with_tool(() => {
-    expect run_command("- --tolerance 15 --weight none --weight 1/x --csv", input: input)
-      == CommandResult { exit_code: 0, stdout }
-  })
+  expect_report("--tolerance 15 --weight none --weight 1/x --csv", input, stdout, exit_code: 0)
 }
 
 test "a weight of none changes nothing" with scenarios {
-  with_tool(() => {
+  with_run_file(() => {
     expect run_command("run.csv -t 5 --weight 1/x --weight none") == run_command("run.csv -t 5")
   })
 }
 
 test "a weight has to be spelled exactly" with scenarios {
   bad = each("1/y", "1/X", "1/x2", "1/x^3", "None", "equal", "inverse", "1", "")
-  with_tool(() => {
+  with_run_file(() => {
     result = run_command("run.csv -t 15 --weight={bad}")
     expect result.exit_code == 2 and result.stdout == "" and result.stderr.contains("--weight")
   })
@@ -404,20 +378,17 @@ test "a weight has to be spelled exactly" with scenarios {
 
 test "of two calibrant tolerances, the last is stated and judges the calibrants" with scenarios {
   input = "{run}C3,calibrant,100,20,2,40,2\nC4,calibrant,100,60,5,100,5\n"
-  with_tool(() => {
-    strict =
-      run_command("- -t 50 --calibrant-tolerance 90 --calibrant-tolerance 75e-1%", input: input)
-    expect strict.stdout.starts_with("control tolerance: 50%\ncalibrant tolerance: 7.5%\n\na: ")
-    expect strict.stdout.count("rejected") == 1
-    lenient = run_command("- -t 50 --calibrant-tolerance 5 --calibrant-tolerance 90", input: input)
-    expect lenient.stdout.starts_with("control tolerance: 50%\ncalibrant tolerance: 90%\n\na: ")
-    expect lenient.stdout.count("rejected") == 0
-  })
+  strict = quantify("-t 50 --calibrant-tolerance 90 --calibrant-tolerance 75e-1%", input)
+  expect strict.stdout.starts_with("control tolerance: 50%\ncalibrant tolerance: 7.5%\n\na: ")
+  expect strict.stdout.count("rejected") == 1
+  lenient = quantify("-t 50 --calibrant-tolerance 5 --calibrant-tolerance 90", input)
+  expect lenient.stdout.starts_with("control tolerance: 50%\ncalibrant tolerance: 90%\n\na: ")
+  expect lenient.stdout.count("rejected") == 0
 }
 
 test "a calibrant tolerance has to be a percentage" with scenarios {
   bad = each("x", "-5", "5%%", "1,5", "")
-  with_tool(() => {
+  with_run_file(() => {
     result = run_command("run.csv -t 15 --calibrant-tolerance={bad}")
     expect result.exit_code == 2 and result.stdout == ""
     expect result.stderr.contains("--calibrant-tolerance")
@@ -472,10 +443,12 @@ test "a rejection narrows one compound's range, and the vial is still used for a
       11  Q2     control        5        4.99392               pass
 
     """
-  with_tool(() => {
-    expect run_command("- --tolerance 10 --calibrant-tolerance 15.0% --weight 1/x", input: input)
-      == CommandResult { exit_code: 1, stdout }
-  })
+  expect_report(
+    "--tolerance 10 --calibrant-tolerance 15.0% --weight 1/x",
+    input,
+    stdout,
+    exit_code: 1,
+  )
 }
 
 test "--csv has the deviations, and doesn't state the calibrant tolerance" with scenarios {
@@ -501,10 +474,7 @@ test "--csv has the deviations, and doesn't state the calibrant tolerance" with 
     a,8,Q2,control,5,5,,pass,
 
     """
-  with_tool(() => {
-    expect run_command("- --tolerance 15 --calibrant-tolerance 15 --csv", input: input)
-      == CommandResult { exit_code: 0, stdout }
-  })
+  expect_report("--tolerance 15 --calibrant-tolerance 15 --csv", input, stdout, exit_code: 0)
 }
 
 test "a calibrant at the tolerance is used, and of two that tie the earlier is rejected"
@@ -536,10 +506,7 @@ test "a calibrant at the tolerance is used, and of two that tie the earlier is r
        5  C4    calibrant      3                         2.3  used
 
     """
-  with_tool(() => {
-    expect run_command("- --tolerance 15 --calibrant-tolerance 10", input: input)
-      == CommandResult { exit_code: 0, stdout }
-  })
+  expect_report("--tolerance 15 --calibrant-tolerance 10", input, stdout, exit_code: 0)
 }
 
 test "too many rejections or too few levels leave no calibration and no deviations" with scenarios {
@@ -592,10 +559,12 @@ test "too many rejections or too few levels leave no calibration and no deviatio
       12  Q2    control        5                              fail      no calibration (fewer than three calibrant levels remain)
 
     """
-  with_tool(() => {
-    expect run_command("- --tolerance 15 --calibrant-tolerance 15 --weight 1/x^2", input: input)
-      == CommandResult { exit_code: 1, stdout }
-  })
+  expect_report(
+    "--tolerance 15 --calibrant-tolerance 15 --weight 1/x^2",
+    input,
+    stdout,
+    exit_code: 1,
+  )
 }
 
 test "exactly a quarter may be rejected, and calibrants after the samples count" with scenarios {
@@ -634,10 +603,12 @@ test "exactly a quarter may be rejected, and calibrants after the samples count"
       12  C8    calibrant     10                         0.0  used
 
     """
-  with_tool(() => {
-    expect run_command("- --tolerance 15 --calibrant-tolerance 15 --weight 1/x^2", input: input)
-      == CommandResult { exit_code: 0, stdout }
-  })
+  expect_report(
+    "--tolerance 15 --calibrant-tolerance 15 --weight 1/x^2",
+    input,
+    stdout,
+    exit_code: 0,
+  )
 }
 
 test "in CSV, a negative deviation gets no ', however long it is and whatever is beside it"
@@ -650,10 +621,8 @@ test "in CSV, a negative deviation gets no ', however long it is and whatever is
     C3,calibrant,1,4,2
     C4,calibrant,1,5,3
     """
-  with_tool(() => {
-    rows = csv.rows(run_command("- -t 5 --calibrant-tolerance 50 --csv", input: input).stdout, ',')
-    expect rows[2][6..8] == ["-10000000000000000000100.0", "rejected"]
-  })
+  rows = csv.rows(quantify("-t 5 --calibrant-tolerance 50 --csv", input).stdout, ',')
+  expect rows[2][6..8] == ["-10000000000000000000100.0", "rejected"]
 }
 
 test "an excluded sample is withheld, and its reason is its only cause" with scenarios {
@@ -682,9 +651,7 @@ test "an excluded sample is withheld, and its reason is its only cause" with sce
        8  S3     sample                           excluded  excluded by the analyst (ran dry)
 
     """
-  with_tool(() => {
-    expect run_command("- --tolerance 10", input: input) == CommandResult { exit_code: 1, stdout }
-  })
+  expect_report("--tolerance 10", input, stdout, exit_code: 1)
 }
 
 test "an excluded calibrant has no part in any compound's line or range" with scenarios {
@@ -714,10 +681,7 @@ test "an excluded calibrant has no part in any compound's line or range" with sc
     b,7,QC 2,control,5,4.9,pass,
 
     """
-  with_tool(() => {
-    expect run_command("- --tolerance 10 --csv", input: input)
-      == CommandResult { exit_code: 1, stdout }
-  })
+  expect_report("--tolerance 10 --csv", input, stdout, exit_code: 1)
 }
 
 test "an excluded calibrant has no deviation, and doesn't count toward the quarter" with scenarios {
@@ -752,10 +716,7 @@ test "an excluded calibrant has no deviation, and doesn't count toward the quart
       10  QC 2   control       10           10.5               pass
 
     """
-  with_tool(() => {
-    expect run_command("- --tolerance 15 --weight 1/x --calibrant-tolerance 15", input: input)
-      == CommandResult { exit_code: 0, stdout }
-  })
+  expect_report("--tolerance 15 --weight 1/x --calibrant-tolerance 15", input, stdout, exit_code: 0)
 }
 
 test "an excluded calibrant doesn't count toward the concentrations" with scenarios {
@@ -782,9 +743,7 @@ test "an excluded calibrant doesn't count toward the concentrations" with scenar
        7  QC 2   control        5                 fail      no calibration (fewer than two usable calibrant levels)
 
     """
-  with_tool(() => {
-    expect run_command("- --tolerance 10", input: input) == CommandResult { exit_code: 1, stdout }
-  })
+  expect_report("--tolerance 10", input, stdout, exit_code: 1)
 }
 
 test "a reason of spaces excludes nothing, and only an option's last value is read" with scenarios {
@@ -810,10 +769,7 @@ test "a reason of spaces excludes nothing, and only an option's last value is re
        6  QC 2   control        5              5  pass
 
     """
-  with_tool(() => {
-    expect run_command("- --tolerance 10 --weight 1/y --weight 1/x", input: input)
-      == CommandResult { exit_code: 0, stdout }
-  })
+  expect_report("--tolerance 10 --weight 1/y --weight 1/x", input, stdout, exit_code: 0)
 }
 
 test "a bad number in an excluded vial refuses the file" with scenarios {
@@ -824,12 +780,8 @@ test "a bad number in an excluded vial refuses the file" with scenarios {
     S1,sample,100,lots,,cracked cap
 
     """
-  with_tool(() => {
-    expect run_command("- --tolerance 10", input: input) == CommandResult {
-      exit_code: 2,
-      stderr: "quantify: line 4: a area is \"lots\": expected a number that's 0 or more, or an empty cell\n",
-    }
-  })
+  message = "line 4: a area is \"lots\": expected a number that's 0 or more, or an empty cell"
+  expect_refusal("--tolerance 10", input, message)
 }
 
 test "two columns of exclusion reasons refuse the file" with scenarios {
@@ -839,12 +791,8 @@ test "two columns of exclusion reasons refuse the file" with scenarios {
     Cal 2,calibrant,100,1000,10,,leak
 
     """
-  with_tool(() => {
-    expect run_command("- --tolerance 10", input: input) == CommandResult {
-      exit_code: 2,
-      stderr: "quantify: there's more than one column \"exclusion reason\"\n",
-    }
-  })
+  message = "there's more than one column \"exclusion reason\""
+  expect_refusal("--tolerance 10", input, message)
 }
 
 test "an excluded control withholds the samples beside it, whatever the next control does"
@@ -882,9 +830,7 @@ test "an excluded control withholds the samples beside it, whatever the next con
     a,13,Q7,control,5,,excluded,excluded by the analyst (leak)
 
     """
-  with_tool(() => {
-    expect run_command("- -t 10 --csv", input: input) == CommandResult { exit_code: 1, stdout }
-  })
+  expect_report("-t 10 --csv", input, stdout, exit_code: 1)
 }
 
 test "odd characters in a reason are printed as they are in a failed control's name"
@@ -898,11 +844,9 @@ test "odd characters in a reason are printed as they are in a failed control's n
     S,sample,,1,,
     X,sample,,1,,"{odd}"
     """
-  with_tool(() => {
-    stdout = run_command("- -t 10{each("", " --csv")}", input: input).stdout
-    in_brackets = stdout.split('(').map(piece => Text(piece.cut(')').0))
-    expect in_brackets.size == 3 and in_brackets[1] == "{in_brackets[2]}, line 4"
-  })
+  stdout = quantify("-t 10{each("", " --csv")}", input).stdout
+  in_brackets = stdout.split('(').map(piece => Text(piece.cut(')').0))
+  expect in_brackets.size == 3 and in_brackets[1] == "{in_brackets[2]}, line 4"
 }
 
 test "a file whose vials are all excluded is reported, and only a sample makes it exit with 1"
@@ -914,9 +858,7 @@ test "a file whose vials are all excluded is reported, and only a sample makes i
     a,2,V,{vial_type},,,excluded,excluded by the analyst (leak)
 
     """
-  with_tool(() => {
-    expect run_command("- -t 10 --csv", input: input) == CommandResult { exit_code, stdout }
-  })
+  expect_report("-t 10 --csv", input, stdout, exit_code: exit_code)
 }
 
 test "excluding a failed control doesn't release the samples beside it" with scenarios {
@@ -949,9 +891,7 @@ test "excluding a failed control doesn't release the samples beside it" with sce
       10  Q4    control        5            5.1  pass
 
     """
-  with_tool(() => {
-    expect run_command("- --tolerance 10", input: input) == CommandResult { exit_code: 1, stdout }
-  })
+  expect_report("--tolerance 10", input, stdout, exit_code: 1)
 }
 
 test "an excluded control never passes, for any compound, and only the nearest counts"
@@ -994,10 +934,7 @@ test "an excluded control never passes, for any compound, and only the nearest c
     "b","11","S4","sample","","","invalid","control before it was excluded (Q3, line 10); no control after it"
 
     """
-  with_tool(() => {
-    expect run_command("- --tolerance 10 --csv", input: input)
-      == CommandResult { exit_code: 1, stdout }
-  })
+  expect_report("--tolerance 10 --csv", input, stdout, exit_code: 1)
 }
 
 test "a peak smaller than every calibrant's is too low, though it reads inside the range"
@@ -1031,9 +968,7 @@ test "a peak smaller than every calibrant's is too low, though it reads inside t
       10  Q2    control      100        97.4261  pass
 
     """
-  with_tool(() => {
-    expect run_command("- --tolerance 10", input: input) == CommandResult { exit_code: 1, stdout }
-  })
+  expect_report("--tolerance 10", input, stdout, exit_code: 1)
 }
 
 test "a ratio above every used calibrant's is too high, and a control may still pass"
@@ -1071,9 +1006,7 @@ test "a ratio above every used calibrant's is too high, and a control may still 
       12  S4    sample                           invalid   too high for the calibrated range; no control after it
 
     """
-  with_tool(() => {
-    expect run_command("- --tolerance 10", input: input) == CommandResult { exit_code: 1, stdout }
-  })
+  expect_report("--tolerance 10", input, stdout, exit_code: 1)
 }
 
 test "a blank or a rejected calibrant doesn't vouch for a small ratio" with scenarios {
@@ -1112,10 +1045,7 @@ test "a blank or a rejected calibrant doesn't vouch for a small ratio" with scen
       12  Q2     control        5        4.98677               pass
 
     """
-  with_tool(() => {
-    expect run_command("- --tolerance 10 --weight 1/x --calibrant-tolerance 15", input: input)
-      == CommandResult { exit_code: 1, stdout }
-  })
+  expect_report("--tolerance 10 --weight 1/x --calibrant-tolerance 15", input, stdout, exit_code: 1)
 }
 
 test "ditto marks can't hide a failed control, however the line between them ends" with scenarios {
@@ -1129,12 +1059,8 @@ test "ditto marks can't hide a failed control, however the line between them end
     Q3,control,100,500,5,
 
     """
-  with_tool(() => {
-    expect run_command("- --tolerance 10", input: input) == CommandResult {
-      exit_code: 2,
-      stderr: "quantify: line 6: a cell has both a comma and a line break: a quote may be unclosed, and would hide the rows after it\n",
-    }
-  })
+  message = "line 6: a cell has both a comma and a line break: a quote may be unclosed, and would hide the rows after it"
+  expect_refusal("--tolerance 10", input, message)
 }
 
 test "a reason that can't be seen excludes nothing" with scenarios {
@@ -1159,9 +1085,7 @@ test "a reason that can't be seen excludes nothing" with scenarios {
        6  Q2    control        5              5  pass
 
     """
-  with_tool(() => {
-    expect run_command("- --tolerance 10", input: input) == CommandResult { exit_code: 0, stdout }
-  })
+  expect_report("--tolerance 10", input, stdout, exit_code: 0)
 }
 
 test "spaces before area or known are no part of a compound's name" with scenarios {
@@ -1194,7 +1118,5 @@ test "spaces before area or known are no part of a compound's name" with scenari
        6  Q2    control        5              5  pass
 
     """
-  with_tool(() => {
-    expect run_command("- --tolerance 10", input: input) == CommandResult { exit_code: 0, stdout }
-  })
+  expect_report("--tolerance 10", input, stdout, exit_code: 0)
 }
