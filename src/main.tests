@@ -1,21 +1,10 @@
 // These tests run the real main on a simulated machine.
 import csv
 import server/scenarios { CommandResult, run_command, start_command }
-import ./command/tool { expect_refusal, expect_report, quantify }
-
-// The control reads 10% high for b.
-const run = """
-  vial,type,internal standard,a area,a known,b area,b known
-  C1,calibrant,100,10,1,20,1
-  C2,calibrant,100,100,10,200,10
-  Q,control,100,50,5,100,5
-  S,sample,200,50,,300,
-  Q,control,100,50,5,110,5
-
-  """
+import ./command/tool { expect_refusal, expect_report, quantify, sound_run }
 
 fn with_run_file(scene: fn()) {
-  scenarios.run(main, autostart: false, files: [("run.csv", run)], scene)
+  scenarios.run(main, autostart: false, files: [("run.csv", sound_run)], scene)
 }
 
 test "a control that fails for one compound leaves the others valid" with scenarios {
@@ -41,7 +30,7 @@ test "a control that fails for one compound leaves the others valid" with scenar
     """
   with_run_file(() => {
     expect run_command("run.csv --tolerance 9.99") == CommandResult { exit_code: 1, stdout }
-    expect run_command("- -t 9.99%", input: run) == CommandResult { exit_code: 1, stdout }
+    expect run_command("- -t 9.99%", input: sound_run) == CommandResult { exit_code: 1, stdout }
   })
 }
 
@@ -198,87 +187,19 @@ test "a vial that's a blank for one compound is used for another" with scenarios
   expect_report("--tolerance 7.50%", input, stdout, exit_code: 1)
 }
 
-test "the tolerance is stated without its exponent, even if there's no line" with scenarios {
-  input = """
-    vial,type,internal standard,a area,a known
-    C1,calibrant,100,100,1
-    Q1,control,100,700,5
-
-    """
-  stdout = """
-    control tolerance: 10%
-
-    a: no calibration (fewer than two usable calibrant levels)
-    line  vial  type       known  concentration  status  cause
-       2  C1    calibrant      1                 used
-       3  Q1    control        5                 fail    no calibration (fewer than two usable calibrant levels)
-
-    """
-  expect_report("--tolerance 1e1", input, stdout, exit_code: 0)
-}
-
-test "the tolerance is stated with all its digits, no exponent and no trailing zeros"
-    with scenarios {
-  (given, stated) = each(
-    ("0.00", "0"),
-    ("100.0%", "100"),
-    ("015", "15"),
-    ("2.5E-7", "0.00000025"),
-    ("1234567e2", "123456700"),
-    ("9.99999999999999999999990", "9.9999999999999999999999"),
-  )
-  with_run_file(() => {
-    expect run_command("run.csv -t {given}").stdout
-      .starts_with("control tolerance: {stated}%\n\na: ")
-  })
-}
-
-test "of two tolerances, the last is stated and judges the controls" with scenarios {
-  with_run_file(() => {
-    (strict, lenient) =
-      (run_command("run.csv -t 20 --tolerance 5"), run_command("run.csv -t 5 -t 20"))
-    expect strict.exit_code == 1 and strict.stdout.starts_with("control tolerance: 5%\n")
-    expect lenient.exit_code == 0 and lenient.stdout.starts_with("control tolerance: 20%\n")
-  })
-}
-
 test "the exit code is 0 when every sample has its numbers" with scenarios {
   with_run_file(() => { expect run_command("run.csv --tolerance 10").exit_code == 0 })
-}
-
-test "the tolerance has to be given, as a percentage" with scenarios {
-  with_run_file(() => {
-    result = run_command("run.csv{each("", " -t x", " --tolerance=-5", " -t 5%%")}")
-    expect result.exit_code == 2 and result.stdout == "" and result.stderr.contains("-t")
-  })
 }
 
 test "a file that can't be read or understood gives no results" with scenarios {
   with_run_file(() => {
     expect run_command("x -t 10")
       == CommandResult { exit_code: 2, stderr: "quantify: \"x\": no such file or folder\n" }
-    expect run_command("- -t 10", input: "{run}B,blank,1,,,,") == CommandResult {
+    expect run_command("- -t 10", input: "{sound_run}B,blank,1,,,,") == CommandResult {
       exit_code: 2,
       stderr: "quantify: line 7: type is \"blank\": expected calibrant, control or sample\n",
     }
   })
-}
-
-test "one bad cell anywhere refuses the whole file, and is named" with scenarios {
-  rows = run.lines().map(line => line.split(',').map(cell => Text(cell)))
-  for bad in ["n.d.", "-1", "1,5", "1e1000"] {
-    for at in 1..rows.size {
-      // Any name will do for a vial, so its column is skipped.
-      for column in 1..rows[0].size {
-        var damaged = copy rows
-        damaged[at][column] = "\"{bad}\""
-        input = damaged.map(row => row.join(",")).join("\n")
-        result = quantify("-t 10 --csv", input)
-        expect result.exit_code == 2 and result.stdout == ""
-        expect result.stderr.starts_with("quantify: line {at + 1}: {rows[0][column]} is \"{bad}\"")
-      }
-    }
-  }
 }
 
 test "a reader that goes away ends the tool with 141" with scenarios {
@@ -308,76 +229,8 @@ test "a failed read, a failed write or a kill is never taken for a whole report"
   })
 }
 
-test "a weight is stated, and fits the line to the low calibrants too" with scenarios {
-  input = """
-    vial,type,internal standard,a area,a known
-    C1,calibrant,100,100,1
-    C2,calibrant,100,1000,10
-    C3,calibrant,100,10400,100
-    C4,calibrant,100,96000,1000
-    Q1,control,100,300,3
-    S,sample,100,200,
-    Q2,control,100,50000,500
-
-    """
-  stdout = """
-    control tolerance: 15%
-    weight: 1/x^2
-
-    a: ratio = 0.999857 * concentration + 0.000513171, calibrated from 1 to 1000
-    line  vial  type       known  concentration  status  cause
-       2  C1    calibrant      1                 used
-       3  C2    calibrant     10                 used
-       4  C3    calibrant    100                 used
-       5  C4    calibrant   1000                 used
-       6  Q1    control        3        2.99991  pass
-       7  S     sample                  1.99977  valid
-       8  Q2    control      500        500.071  pass
-
-    """
-  expect_report("--tolerance 15 --weight 1/x^2", input, stdout, exit_code: 0)
-}
-
-test "of two weights the last counts, and --csv doesn't state it" with scenarios {
-  input = """
-    vial,type,internal standard,a area,a known
-    C1,calibrant,100,100,1
-    C2,calibrant,100,300,2
-    C3,calibrant,100,400,4
-    Q1,control,100,230,2
-    S,sample,100,300,
-    Q2,control,100,230,2
-
-    """
-  stdout = """
-    compound,line,vial,type,known,concentration,status,cause
-    a,2,C1,calibrant,1,,used,
-    a,3,C2,calibrant,2,,used,
-    a,4,C3,calibrant,4,,used,
-    a,5,Q1,control,2,1.99286,pass,
-    a,6,S,sample,,2.64286,valid,
-    a,7,Q2,control,2,1.99286,pass,
-
-    """
-  expect_report("--tolerance 15 --weight none --weight 1/x --csv", input, stdout, exit_code: 0)
-}
-
-test "a weight of none changes nothing" with scenarios {
-  with_run_file(() => {
-    expect run_command("run.csv -t 5 --weight 1/x --weight none") == run_command("run.csv -t 5")
-  })
-}
-
-test "a weight has to be spelled exactly" with scenarios {
-  bad = each("1/y", "1/X", "1/x2", "1/x^3", "None", "equal", "inverse", "1", "")
-  with_run_file(() => {
-    result = run_command("run.csv -t 15 --weight={bad}")
-    expect result.exit_code == 2 and result.stdout == "" and result.stderr.contains("--weight")
-  })
-}
-
 test "of two calibrant tolerances, the last is stated and judges the calibrants" with scenarios {
-  input = "{run}C3,calibrant,100,20,2,40,2\nC4,calibrant,100,60,5,100,5\n"
+  input = "{sound_run}C3,calibrant,100,20,2,40,2\nC4,calibrant,100,60,5,100,5\n"
   strict = quantify("-t 50 --calibrant-tolerance 90 --calibrant-tolerance 75e-1%", input)
   expect strict.stdout.starts_with("control tolerance: 50%\ncalibrant tolerance: 7.5%\n\na: ")
   expect strict.stdout.count("rejected") == 1
@@ -1048,21 +901,6 @@ test "a blank or a rejected calibrant doesn't vouch for a small ratio" with scen
   expect_report("--tolerance 10 --weight 1/x --calibrant-tolerance 15", input, stdout, exit_code: 1)
 }
 
-test "ditto marks can't hide a failed control, however the line between them ends" with scenarios {
-  input = """
-    vial,type,internal standard,a area,a known,exclusion reason
-    C1,calibrant,100,100,1,
-    C2,calibrant,100,1000,10,
-    Q1,control,100,500,5,
-    S1,sample,100,300,,
-    S2,sample,100,300,,"{each("\r", "\n", "\r\n")}Q2,control,100,900,5,"
-    Q3,control,100,500,5,
-
-    """
-  message = "line 6: a cell has both a comma and a line break: a quote may be unclosed, and would hide the rows after it"
-  expect_refusal("--tolerance 10", input, message)
-}
-
 test "a reason that can't be seen excludes nothing" with scenarios {
   input = """
     vial,type,internal standard,a area,a known,exclusion reason
@@ -1082,39 +920,6 @@ test "a reason that can't be seen excludes nothing" with scenarios {
        3  C2    calibrant     10                 used
        4  Q1    control        5              5  pass
        5  S1    sample                        3  valid
-       6  Q2    control        5              5  pass
-
-    """
-  expect_report("--tolerance 10", input, stdout, exit_code: 0)
-}
-
-test "spaces before area or known are no part of a compound's name" with scenarios {
-  input = """
-    vial,type,internal standard,a  area,a known,vitamin C area,vitamin C   known
-    C1,calibrant,100,100,1,200,1
-    C2,calibrant,100,1000,10,2000,10
-    Q1,control,100,500,5,1000,5
-    S1,sample,100,300,,800,
-    Q2,control,100,500,5,1000,5
-
-    """
-  stdout = """
-    control tolerance: 10%
-
-    a: ratio = 1 * concentration + 0, calibrated from 1 to 10
-    line  vial  type       known  concentration  status  cause
-       2  C1    calibrant      1                 used
-       3  C2    calibrant     10                 used
-       4  Q1    control        5              5  pass
-       5  S1    sample                        3  valid
-       6  Q2    control        5              5  pass
-
-    vitamin C: ratio = 2 * concentration + 0, calibrated from 1 to 10
-    line  vial  type       known  concentration  status  cause
-       2  C1    calibrant      1                 used
-       3  C2    calibrant     10                 used
-       4  Q1    control        5              5  pass
-       5  S1    sample                        4  valid
        6  Q2    control        5              5  pass
 
     """

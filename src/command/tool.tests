@@ -3,6 +3,17 @@
 import server/scenarios { CommandResult, run_command }
 import ../main
 
+// The last control reads 10% high for b.
+pub const sound_run = """
+  vial,type,internal standard,a area,a known,b area,b known
+  C1,calibrant,100,10,1,20,1
+  C2,calibrant,100,100,10,200,10
+  Q,control,100,50,5,100,5
+  S,sample,200,50,,300,
+  Q,control,100,50,5,110,5
+
+  """
+
 // The run file is given on standard input.
 pub fn quantify(options: Str, input: Str) -> CommandResult {
   var result = CommandResult {}
