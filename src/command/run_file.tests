@@ -1,6 +1,6 @@
 // Tests which files the command reads, and which it refuses.
 import server/scenarios
-import ./tool { expect_refusal, expect_report, quantify, sound_run }
+import ./tool { expect_refusal, expect_report, quantify, small_run }
 
 test "spaces before area or known are no part of a compound's name" with scenarios {
   input = """
@@ -36,7 +36,7 @@ test "spaces before area or known are no part of a compound's name" with scenari
 }
 
 test "one bad cell anywhere refuses the whole file, and is named" with scenarios {
-  rows = sound_run.lines().map(line => line.split(',').map(cell => Text(cell)))
+  rows = small_run.lines().map(line => line.split(',').map(cell => Text(cell)))
   for bad in ["n.d.", "-1", "1,5", "1e1000"] {
     for at in 1..rows.size {
       // Any name will do for a vial, so its column is skipped.

@@ -1,10 +1,10 @@
 // Tests --tolerance: how it's read and how it's stated.
 import server/scenarios
-import ./tool { expect_report, quantify, sound_run }
+import ./tool { expect_report, quantify, small_run }
 
 test "of two tolerances, the last is stated and judges the controls" with scenarios {
   (strict, lenient) =
-    (quantify("-t 20 --tolerance 5", sound_run), quantify("-t 5 -t 20", sound_run))
+    (quantify("-t 20 --tolerance 5", small_run), quantify("-t 5 -t 20", small_run))
   expect strict.exit_code == 1 and strict.stdout.starts_with("control tolerance: 5%\n")
   expect lenient.exit_code == 0 and lenient.stdout.starts_with("control tolerance: 20%\n")
 }
@@ -19,7 +19,7 @@ test "the tolerance is stated with all its digits, no exponent and no trailing z
     ("1234567e2", "123456700"),
     ("9.99999999999999999999990", "9.9999999999999999999999"),
   )
-  expect quantify("-t {given}", sound_run).stdout.starts_with("control tolerance: {stated}%\n\na: ")
+  expect quantify("-t {given}", small_run).stdout.starts_with("control tolerance: {stated}%\n\na: ")
 }
 
 test "the tolerance is stated without its exponent, even if there's no line" with scenarios {
@@ -42,6 +42,6 @@ test "the tolerance is stated without its exponent, even if there's no line" wit
 }
 
 test "the tolerance has to be given, as a percentage" with scenarios {
-  result = quantify("{each("", " -t x", " --tolerance=-5", " -t 5%%")}", sound_run)
+  result = quantify("{each("", " -t x", " --tolerance=-5", " -t 5%%")}", small_run)
   expect result.exit_code == 2 and result.stdout == "" and result.stderr.contains("-t")
 }

@@ -4,7 +4,7 @@ import server/scenarios { CommandResult, run_command }
 import ../main
 
 // The last control reads 10% high for b.
-pub const sound_run = """
+pub const small_run = """
   vial,type,internal standard,a area,a known,b area,b known
   C1,calibrant,100,10,1,20,1
   C2,calibrant,100,100,10,200,10

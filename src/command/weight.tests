@@ -1,6 +1,6 @@
 // Tests --weight.
 import server/scenarios
-import ./tool { expect_report, quantify, sound_run }
+import ./tool { expect_report, quantify, small_run }
 
 test "a weight is stated, and fits the line to the low calibrants too" with scenarios {
   input = """
@@ -57,11 +57,11 @@ test "of two weights the last counts, and --csv doesn't state it" with scenarios
 }
 
 test "a weight of none changes nothing" with scenarios {
-  expect quantify("-t 5 --weight 1/x --weight none", sound_run) == quantify("-t 5", sound_run)
+  expect quantify("-t 5 --weight 1/x --weight none", small_run) == quantify("-t 5", small_run)
 }
 
 test "a weight has to be spelled exactly" with scenarios {
   bad = each("1/y", "1/X", "1/x2", "1/x^3", "None", "equal", "inverse", "1", "")
-  result = quantify("-t 15 --weight={bad}", sound_run)
+  result = quantify("-t 15 --weight={bad}", small_run)
   expect result.exit_code == 2 and result.stdout == "" and result.stderr.contains("--weight")
 }
