@@ -95,3 +95,41 @@ test "a failed read, a failed write or a kill is never taken for a whole report"
     })
   })
 }
+
+const example: [u8] = embed "../examples/run.csv"
+
+test "examples/run.csv gives its report" with scenarios {
+  stdout = """
+    control tolerance: 15%
+
+    caffeine: ratio = 0.0199542 * concentration + 0.00131242, calibrated from 1 to 50
+    line  vial      type       known  concentration  status    cause
+       2  Cal 1     calibrant      1                 used
+       3  Cal 2     calibrant     10                 used
+       4  Cal 3     calibrant     50                 used
+       5  QC 1      control       25        25.2417  pass
+       6  Tea       sample                  32.0118  valid
+       7  Espresso  sample                           too high  too high for the calibrated range
+       8  QC 2      control       25        24.7109  pass
+       9  Cola      sample                           invalid   no internal standard peak
+      10  Cocoa     sample                  4.05956  valid
+      11  QC 3      control       25        25.4153  pass
+
+    theobromine: ratio = 0.0120054 * concentration + 0.00061455, calibrated from 1 to 50
+    line  vial      type       known  concentration  status   cause
+       2  Cal 1     calibrant      1                 used
+       3  Cal 2     calibrant     10                 used
+       4  Cal 3     calibrant     50                 used
+       5  QC 1      control       25        24.7048  pass
+       6  Tea       sample                  4.89792  valid
+       7  Espresso  sample                           too low  too low for the calibrated range
+       8  QC 2      control       25        25.3476  pass
+       9  Cola      sample                           invalid  no internal standard peak; control after it failed (QC 3, line 11)
+      10  Cocoa     sample                           invalid  control after it failed (QC 3, line 11)
+      11  QC 3      control       25        18.2252  fail     outside the tolerance
+
+    """
+  scenarios.run(main, autostart: false, files: [("run.csv", example)], () => {
+    expect run_command("run.csv --tolerance 15") == CommandResult { exit_code: 1, stdout }
+  })
+}

@@ -328,6 +328,17 @@ test "a bad number in an excluded vial refuses the file" with scenarios {
   expect_refusal("--tolerance 10", input, message)
 }
 
+test "a known concentration for an excluded sample refuses the file" with scenarios {
+  input = """
+    vial,type,internal standard,a area,a known,exclusion reason
+    C1,calibrant,100,100,1,
+    S1,sample,100,300,5,leak
+
+    """
+  message = "line 3: a known is \"5\": expected nothing for a sample"
+  expect_refusal("--tolerance 10", input, message)
+}
+
 test "two columns of exclusion reasons refuse the file" with scenarios {
   input = """
     vial,type,internal standard,a area,a known,exclusion reason,exclusion reason

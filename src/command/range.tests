@@ -138,3 +138,42 @@ test "a blank or a rejected calibrant doesn't vouch for a small ratio" with scen
     """
   expect_report("--tolerance 10 --weight 1/x --calibrant-tolerance 15", input, stdout, exit_code: 1)
 }
+
+test "a sample at an end of the range is inside it, and isn't rounded past it" with scenarios {
+  input = """
+    vial,type,internal standard,a area,a known,b area,b known
+    C1,calibrant,100,90,1,100,1
+    C2,calibrant,100,220,2,,
+    C3,calibrant,100,290,3,299.99999,2.9999999
+    Q1,control,100,200,2,200,2
+    S1,sample,100,90,,299.99999,
+    S2,sample,100,100,,299.999,
+    S3,sample,100,290,,123.4565,
+    S4,sample,100,291,,300,
+    Q2,control,100,200,2,200,2
+
+    """
+  stdout = """
+    compound,line,vial,type,known,concentration,status,cause
+    a,2,C1,calibrant,1,,used,
+    a,3,C2,calibrant,2,,used,
+    a,4,C3,calibrant,3,,used,
+    a,5,Q1,control,2,2,pass,
+    a,6,S1,sample,,,too low,too low for the calibrated range
+    a,7,S2,sample,,1,valid,
+    a,8,S3,sample,,2.9,valid,
+    a,9,S4,sample,,,too high,too high for the calibrated range
+    a,10,Q2,control,2,2,pass,
+    b,2,C1,calibrant,1,,used,
+    b,3,C2,calibrant,,,left out,no known concentration
+    b,4,C3,calibrant,2.9999999,,used,
+    b,5,Q1,control,2,2,pass,
+    b,6,S1,sample,,2.9999999,valid,
+    b,7,S2,sample,,2.99999,valid,
+    b,8,S3,sample,,1.23456,valid,
+    b,9,S4,sample,,,too high,too high for the calibrated range
+    b,10,Q2,control,2,2,pass,
+
+    """
+  expect_report("--tolerance 0 --csv", input, stdout, exit_code: 1)
+}

@@ -233,6 +233,37 @@ test "in CSV, a negative deviation gets no ', however long it is and whatever is
   expect rows[2][6..8] == ["-10000000000000000000100.0", "rejected"]
 }
 
+test "in CSV, a row with a negative deviation is in quotes only if a name needs them"
+    with scenarios {
+  input = """
+    vial,type,internal standard,a area,a known
+    C1,calibrant,100,100,1
+    C2,calibrant,100,260,2
+    C3,calibrant,100,180,2
+    =C4,calibrant,100,180,2
+    "C5, rerun",calibrant,100,180,2
+    C6,calibrant,100,300,3
+    "Q1, low",control,100,200,2
+    -S1,sample,100,250,
+    Q2,control,100,200,2
+
+    """
+  stdout = """
+    compound,line,vial,type,known,concentration,deviation %,status,cause
+    a,2,C1,calibrant,1,,0.0,used,
+    a,3,C2,calibrant,2,,30.0,used,
+    a,4,C3,calibrant,2,,-10.0,used,
+    "a","5","'=C4","calibrant","2","","-10.0","used",""
+    "a","6","C5, rerun","calibrant","2","","-10.0","used",""
+    a,7,C6,calibrant,3,,0.0,used,
+    a,8,"Q1, low",control,2,2,,pass,
+    "a","9","'-S1","sample","","2.5","","valid",""
+    a,10,Q2,control,2,2,,pass,
+
+    """
+  expect_report("--tolerance 10 --calibrant-tolerance 30 --csv", input, stdout, exit_code: 0)
+}
+
 test "of two calibrant tolerances, the last is stated and judges the calibrants" with scenarios {
   input = "{small_run}C3,calibrant,100,20,2,40,2\nC4,calibrant,100,60,5,100,5\n"
   strict = quantify("-t 50 --calibrant-tolerance 90 --calibrant-tolerance 75e-1%", input)

@@ -2,6 +2,30 @@
 import server/scenarios
 import ./tool { expect_refusal, expect_report, quantify, small_run }
 
+test "a spreadsheet's export is read, and its blank rows count as lines" with scenarios {
+  lines: List<Text> = [
+    "\u{feff},,,,,,",
+    "A KNOWN, Type ,Exclusion Reason,Vial,a Area,Internal Standard,",
+    "1,Calibrant,,C1,1.0E+02,100,",
+    "10,CALIBRANT,,C2,1e3,100,",
+    "",
+    "5,control,,Q1,500,100,",
+    ",,\u{200b},,,,",
+    ",sample,, \"Well, north\" ,.3e3,100.,",
+    "5,control,,Q2,500,100,",
+  ]
+  stdout = """
+    compound,line,vial,type,known,concentration,status,cause
+    a,3,C1,calibrant,1,,used,
+    a,4,C2,calibrant,10,,used,
+    a,6,Q1,control,5,5,pass,
+    a,8,"Well, north",sample,,3,valid,
+    a,9,Q2,control,5,5,pass,
+
+    """
+  expect_report("--tolerance 10 --csv", lines.join("\r\n") + "\r\n", stdout, exit_code: 0)
+}
+
 test "spaces before area or known are no part of a compound's name" with scenarios {
   input = """
     vial,type,internal standard,a  area,a known,vitamin C area,vitamin C   known
@@ -64,5 +88,26 @@ test "ditto marks can't hide a failed control, however the line between them end
 
     """
   message = "line 6: a cell has both a comma and a line break: a quote may be unclosed, and would hide the rows after it"
+  expect_refusal("--tolerance 10", input, message)
+}
+
+test "a cell with no heading is refused before its row's type is read" with scenarios {
+  input = """
+    vial,type,internal standard,a area,a known,
+    C1,calibrant,100,100,1,
+    Q1,qc,100,500,5,rerun
+
+    """
+  message = "line 3: \"rerun\" is in a column with no heading"
+  expect_refusal("--tolerance 10", input, message)
+}
+
+test "a column is refused if only its spaces tell it from another" with scenarios {
+  input = """
+    vial,type,internal standard,a area,a  area,a known
+    C1,calibrant,100,100,100,1
+
+    """
+  message = "there's more than one column \"a  area\""
   expect_refusal("--tolerance 10", input, message)
 }
