@@ -1,5 +1,4 @@
-import ./helpers { calibrant, number }
-import ./numbers
+import ./helpers { calibrant, describe, number }
 
 // Takes calibrants as "KNOWN:RATIO ...". Returns an x for each that isn't used and a dot for each
 // that is, and then the line's slope, intercept and range.
@@ -11,13 +10,7 @@ fn screened(run: Str, percent: Str, weight: Weight = :equal) -> Text {
 
   calibrated = calibrate(injections, Method { weight, calibrant_tolerance: number(percent) })
   marks = calibrated.is_used.map(is_used => if is_used { "." } else { "x" }).join("")
-  match calibrated.calibration {
-    :fitted(line) => {
-      parts = [line.slope, line.intercept, line.low, line.high].map(each => numbers.text(each))
-      "{marks} {parts.join(" ")}"
-    }
-    :unfit(problem) => "{marks} {problem.name}"
-  }
+  "{marks} {describe(calibrated.calibration)}"
 }
 
 test "a rejection at an end narrows the range" {

@@ -1,18 +1,11 @@
 import ./calibrants { Method, calibrate }
-import ./helpers { calibrant, control, injection, number, sample }
-import ./numbers
+import ./helpers { calibrant, control, describe, injection, number, sample }
 
-fn describe(injections: [Injection]) -> Text {
-  match calibrate(injections).calibration {
-    :fitted(line) =>
-      [line.slope, line.intercept, line.low, line.high].map(each => numbers.text(each)).join(" ")
-    :unfit(problem) => problem.name
-  }
-}
+fn line_for(injections: [Injection]) -> Text { describe(calibrate(injections).calibration) }
 
 test "the line is fitted to ratios, in any order" {
   injections = [calibrant("3", "50", "10"), calibrant("1", "40", "20"), calibrant("2", "15", "5")]
-  expect describe(injections) == "1.5 0.333333 1 3"
+  expect line_for(injections) == "1.5 0.333333 1 3"
 }
 
 test "an unusable calibrant, a control or a sample changes neither the line nor the range" {
@@ -23,13 +16,13 @@ test "an unusable calibrant, a control or a sample changes neither the line nor 
     control("100", "7"),
     sample("7"),
   )
-  expect describe([calibrant("1", "2"), other, calibrant("10", "20")]) == "2 0 1 10"
+  expect line_for([calibrant("1", "2"), other, calibrant("10", "20")]) == "2 0 1 10"
 }
 
 test "a blank has no part in the line or the range, and isn't one of its two concentrations" {
   blank = calibrant(each("0", "0.00", ".0", "0e3", "0E-999"), each("0", "7"))
-  expect describe([blank, calibrant("1", "2"), calibrant("10", "20")]) == "2 0 1 10"
-  expect describe([blank, calibrant("10", "20")]) == "too_few_levels"
+  expect line_for([blank, calibrant("1", "2"), calibrant("10", "20")]) == "2 0 1 10"
+  expect line_for([blank, calibrant("10", "20")]) == "too_few_levels"
 }
 
 test "the smallest concentration above 0 isn't a blank" {
@@ -38,13 +31,13 @@ test "the smallest concentration above 0 isn't a blank" {
 }
 
 test "a line needs two concentrations" {
-  expect describe([]) == "too_few_levels"
-  expect describe([calibrant("1", "2")]) == "too_few_levels"
-  expect describe([calibrant("1", "2"), calibrant("1.0", "3")]) == "too_few_levels"
+  expect line_for([]) == "too_few_levels"
+  expect line_for([calibrant("1", "2")]) == "too_few_levels"
+  expect line_for([calibrant("1", "2"), calibrant("1.0", "3")]) == "too_few_levels"
 }
 
 test "a line has to rise" {
-  expect describe([calibrant("1", "5"), calibrant("2", each("5", "4"))]) == "not_rising"
+  expect line_for([calibrant("1", "5"), calibrant("2", each("5", "4"))]) == "not_rising"
 }
 
 // These two equations define the least-squares line, and don't share the code's formula.

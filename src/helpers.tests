@@ -1,3 +1,4 @@
+import ./calibration { Calibration }
 import ./fraction { Fraction }
 import ./injection { Injection, Role }
 import ./numbers
@@ -26,4 +27,13 @@ pub fn control(known: Str, area: Str, standard_area: Str = "1") -> Injection {
 
 pub fn sample(area: Str, standard_area: Str = "1") -> Injection {
   injection(:sample, area, standard_area)
+}
+
+// Returns the line's slope, intercept and range, or the reason for having none.
+pub fn describe(calibration: Calibration) -> Text {
+  match calibration {
+    :fitted(line) =>
+      [line.slope, line.intercept, line.low, line.high].map(each => numbers.text(each)).join(" ")
+    :unfit(problem) => problem.name
+  }
 }

@@ -2,9 +2,20 @@ import ./analysis { analyze }
 import ./helpers { number }
 import ./run_file
 
-fn table_for(vials: Str) -> Text {
-  compounds = run_file.parse("vial,type,internal standard,a area,a known\n{vials}")
-  as_table(compounds[0], analyze(compounds[0].injections, number("10")))
+// Reads and analyzes these rows, which have one compound.
+fn analyzed(vials: Str, method: Method) -> (Compound, Analysis) {
+  compound = run_file.parse("vial,type,internal standard,a area,a known\n{vials}")[0]
+  (compound, analyze(compound.injections, number("10"), method))
+}
+
+fn table_for(vials: Str, method: Method = Method {}) -> Text {
+  (compound, analysis) = analyzed(vials, method)
+  as_table(compound, analysis)
+}
+
+fn csv_for(vials: Str, method: Method = Method {}) -> Text {
+  (compound, analysis) = analyzed(vials, method)
+  as_csv(compound, analysis)
 }
 
 test "every status and cause is put into words" {
@@ -72,17 +83,13 @@ test "a name can't add a row or control the terminal" {
 }
 
 test "a name in the CSV can't run as a formula" {
-  compounds = run_file.parse("vial,type,internal standard,a area,a known\n=A1,calibrant,1,1,1")
-  expect csv.rows(as_csv(compounds[0], analyze(compounds[0].injections, number("10"))), ',')
+  expect csv.rows(csv_for("=A1,calibrant,1,1,1"), ',')
     == [["a", "2", "'=A1", "calibrant", "1", "", "used", ""]]
 }
 
 test "a negative deviation doesn't put its CSV row in quotes, though a name still does" {
   vials = "C1,calibrant,1,1,1\nC2,calibrant,1,2.4,2\nC3,calibrant,1,1.8,2\n=A1,calibrant,1,1.8,2\nC5,calibrant,1,3,3"
-  compounds = run_file.parse("vial,type,internal standard,a area,a known\n{vials}")
-  analyzed =
-    analyze(compounds[0].injections, number("10"), Method { calibrant_tolerance: number("20") })
-  expect as_csv(compounds[0], analyzed) == """
+  expect csv_for(vials, Method { calibrant_tolerance: number("20") }) == """
     a,2,C1,calibrant,1,,0.0,used,
     a,3,C2,calibrant,2,,20.0,used,
     a,4,C3,calibrant,2,,-10.0,used,

@@ -3,6 +3,19 @@
 # with 5 compounds. Every tenth vial is a control, and one control fails for the first compound.
 set -eu
 
+# Quantifies the file $1 into the file out. Expects exit code 1, and the count of each status that
+# the other arguments give.
+expect_counts() {
+  code=0
+  "$PROGRAM" "$1" --tolerance 15 --csv > out || code=$?
+  test "$code" = 1
+
+  shift
+  awk -F, 'NR > 1 { count[$7]++ } END { for (status in count) print status, count[status] }' out |
+    sort > counts
+  printf '%s\n' "$@" | diff - counts
+}
+
 awk 'function row(name, type, known, level,   standard, c, area) {
   standard = 50000 + (rows++ * 37) % 1000
   printf "%s,%s,%d", name, type, standard
@@ -23,13 +36,7 @@ BEGIN {
   }
 }' > run.csv
 
-code=0
-"$PROGRAM" run.csv --tolerance 15 --csv > out || code=$?
-test "$code" = 1
-
-awk -F, 'NR > 1 { count[$7]++ } END { for (status in count) print status, count[status] }' out |
-  sort > counts
-printf 'fail 1\ninvalid 18\npass 10004\nused 50\nvalid 89982\n' | diff - counts
+expect_counts run.csv 'fail 1' 'invalid 18' 'pass 10004' 'used 50' 'valid 89982'
 
 # Each sample reads as the concentration that its areas were made from.
 awk -F, '$7 == "valid" && $6 != 11 + substr($3, 2) % 80 { print "wrong:", $0; exit 1 }' out
@@ -39,13 +46,7 @@ awk -F, '$7 == "valid" && $6 != 11 + substr($3, 2) % 80 { print "wrong:", $0; ex
 awk -F, 'NR == 1 { print $0 ",exclusion reason"; next }
   { print $0 "," ($1 ~ /^(V10000|C10|V.*5)$/ ? "leak in " $1 : "") }' run.csv > excluded.csv
 
-code=0
-"$PROGRAM" excluded.csv --tolerance 15 --csv > out || code=$?
-test "$code" = 1
-
-awk -F, 'NR > 1 { count[$7]++ } END { for (status in count) print status, count[status] }' out |
-  sort > counts
-printf 'excluded 10010\ninvalid 80\npass 10000\nused 45\nvalid 79920\n' | diff - counts
+expect_counts excluded.csv 'excluded 10010' 'invalid 80' 'pass 10000' 'used 45' 'valid 79920'
 
 awk -F, '$7 == "excluded" && ($6 != "" || $8 != "excluded by the analyst (leak in " $3 ")") {
   print "wrong:", $0; exit 1
