@@ -12,16 +12,23 @@ import ./numbers
 import ./reading
 import ./run_file { Compound }
 
-// Where the deviation goes in a row of the table, if it's shown.
-const deviation_column = 5
-
-fn shows_deviation(method: Method) -> Bool { method.calibrant_tolerance is not none }
-
-fn headings(method: Method) -> List<Text> {
-  var names: List<Text> = ["line", "vial", "type", "known", "concentration", "status", "cause"]
-  if shows_deviation(method) { names.insert(deviation_column, "deviation %") }
-  names
+// The report's columns, from left to right.
+table Column    | heading: Text   | align: unicode.Align {
+  line          | "line"          | :right
+  vial          | "vial"          | :left
+  vial_type     | "type"          | :left
+  known         | "known"         | :right
+  concentration | "concentration" | :right
+  deviation     | "deviation %"   | :right
+  status        | "status"        | :left
+  cause         | "cause"         | :left
 }
+
+fn shown_columns(method: Method) -> List<Column> {
+  Column.all.filter(column => column != :deviation or method.calibrant_tolerance is not none)
+}
+
+fn headings(method: Method) -> List<Text> { shown_columns(method).map(column => column.heading) }
 
 // Returns the lines that go above the tables.
 pub fn settings(tolerance_percent: Fraction, method: Method) -> Text {
@@ -37,38 +44,38 @@ pub fn settings(tolerance_percent: Fraction, method: Method) -> Text {
 // Returns a line about the calibration, and then a table with a row for each vial.
 pub fn as_table(compound: Compound, analysis: Analysis) -> Text {
   title = printf.replace_control_chars("{compound.name}: {calibration_text(analysis.calibration)}")
-  var alignments: List<unicode.Align> = [:right, :left, :left, :right, :right]
-  if shows_deviation(analysis.method) { alignments.push(:right) }
+  alignments = shown_columns(analysis.method).map(column => column.align)
   body = unicode.format_table([headings(analysis.method)] + rows(compound, analysis), alignments)
   "{title}\n{body}"
 }
 
-pub fn csv_header(method: Method) -> Text { "compound,{headings(method).join(",")}\n" }
+pub fn csv_header(method: Method) -> Text { plain_line(["compound"] + headings(method)) }
 
 // Returns the table's rows, each with the compound's name. No cell can run as a formula.
 pub fn as_csv(compound: Compound, analysis: Analysis) -> Text {
-  var text = "", writer = csv_writer()
-  for row in rows(compound, analysis) {
-    cells = [compound.name] + row
-
-    // The writer would put a whole row in quotes just for its deviation's minus sign.
-    is_negative = shows_deviation(analysis.method) and row[deviation_column].starts_with("-")
-    if is_negative and needs_no_escaping([compound.name] + row[..deviation_column]) {
-      text.add("{writer.take_text()}{cells.join(",")}\n")
-    } else {
-      writer.write_row(cells)
-    }
-  }
-
-  text + writer.take_text()
+  deviation_at = shown_columns(analysis.method).find(:deviation)
+  var text = ""
+  for row in rows(compound, analysis) { text.add(csv_line(compound.name, row, deviation_at)) }
+  text
 }
 
-fn csv_writer() -> csv.Writer { csv.Writer.for_people(',', line_ending: :lf) }
+fn csv_line(name: Text, row: [Text], deviation_at: Size?) -> Text {
+  // A negative deviation is only a number, but its sign would get the whole row put in quotes. So
+  // if none of the other cells needs escaping, the row is written as it is.
+  if deviation_at is some(at) and row[at].starts_with("-") {
+    others = [name] + row[..at] + row[at + 1..]
+    if escaped_line(others) == plain_line(others) { return plain_line([name] + row) }
+  }
 
-fn needs_no_escaping(cells: [Text]) -> Bool {
-  var writer = csv_writer()
+  escaped_line([name] + row)
+}
+
+fn plain_line(cells: [Text]) -> Text { "{cells.join(",")}\n" }
+
+fn escaped_line(cells: [Text]) -> Text {
+  var writer = csv.Writer.for_people(',', line_ending: :lf)
   writer.write_row(cells)
-  writer.take_text() == "{cells.join(",")}\n"
+  writer.take_text()
 }
 
 fn rows(compound: Compound, analysis: Analysis) -> List<List<Text>> {
@@ -76,30 +83,31 @@ fn rows(compound: Compound, analysis: Analysis) -> List<List<Text>> {
   claim result.size == compound.injections.size
   claim every at, injection in compound.injections { result[at].get(1) == injection.vial }
 
-  var cells = List<List<Text>>()
-  for at, injection in compound.injections {
-    found = analysis.findings[at]
-    var row: List<Text> = [
-      "{injection.line_number}",
-      injection.vial,
-      injection.role.vial_type().name,
-      injection.role.known().map(level => numbers.exact_text(level)) else "",
-      concentration_text(found, analysis.calibration),
-      found.status.label,
-      found.causes.map(cause => cause_text(cause, compound.injections)).join("; "),
-    ]
-    if shows_deviation(analysis.method) {
-      deviation = reading.deviation(injection, analysis.calibration)
-      row.insert(
-        deviation_column,
-        deviation.map(percent => numbers.text_in_tenths(percent)) else "",
-      )
-    }
+  columns = shown_columns(analysis.method)
+  List.filled_by(
+    compound.injections.size,
+    at => columns.map(column => cell(column, compound.injections, analysis, at)),
+  )
+}
 
-    cells.push(row)
+// Returns what a column shows for the vial at a position.
+fn cell(column: Column, injections: [Injection], analysis: Analysis, at: Size) -> Text {
+  injection = injections[at]
+  found = analysis.findings[at]
+  match column {
+    :line => "{injection.line_number}"
+    :vial => injection.vial
+    :vial_type => injection.role.vial_type().name
+    :known => injection.role.known().map(level => numbers.exact_text(level)) else ""
+    :concentration => concentration_text(found, analysis.calibration)
+    :deviation => deviation_text(injection, analysis.calibration)
+    :status => found.status.label
+    :cause => found.causes.map(cause => cause_text(cause, injections)).join("; ")
   }
+}
 
-  cells
+fn deviation_text(injection: Injection, calibration: Calibration) -> Text {
+  reading.deviation(injection, calibration).map(percent => numbers.text_in_tenths(percent)) else ""
 }
 
 fn concentration_text(found: Finding, calibration: Calibration) -> Text {
