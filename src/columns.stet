@@ -4,7 +4,7 @@ import unicode
 // Each number is a column's position.
 pub data Columns {
   vial: Size,
-  role: Size,
+  vial_type: Size,
   standard_area: Size,
   exclusion_reason: Size? = none,
   compounds: List<CompoundColumns>,
@@ -24,52 +24,62 @@ pub fn HeaderProblem.message(self) -> Text {
 }
 
 // Columns with no heading are left for the caller to check.
-pub fn find(headings: [Text]) -> Columns {
+pub fn find(texts: [Text]) -> Columns {
+  headings = texts.map(text => read_heading(text))
   var positions = Map<Text, Size>()
   for at, heading in headings {
-    key = key_of(heading)
+    key = heading.key()
     if key.is_empty() { continue }
-    if positions.has(key) { fail HeaderProblem.repeated(unicode.trim(heading)) }
+    if positions.has(key) { fail HeaderProblem.repeated(unicode.trim(texts[at])) }
     positions[key] = at
   }
 
-  vial = position_of("vial", positions)
-  role = position_of("type", positions)
-  standard_area = position_of("internal standard", positions)
-  exclusion_reason = positions.get(key_of("exclusion reason"))
+  vial = position_of(:other("vial"), positions)
+  vial_type = position_of(:other("type"), positions)
+  standard_area = position_of(:other("internal standard"), positions)
+  exclusion_reason = positions.get(Heading.other("exclusion reason").key())
   var compounds = List<CompoundColumns>()
-  for key, at in positions {
-    if at == vial or at == role or at == standard_area or at == exclusion_reason { continue }
-    heading = unicode.trim(headings[at])
-    (name, _) = split_last_word(heading)
-    if key.ends_with(" area") {
-      known = position_of("{name} known", positions)
-      compounds.push(CompoundColumns { name, area: at, known })
-    } else if key.ends_with(" known") {
-      _ = position_of("{name} area", positions)
-    } else {
-      fail HeaderProblem.unknown(heading)
+  for _, at in positions {
+    if at == vial or at == vial_type or at == standard_area or at == exclusion_reason { continue }
+    match headings[at] {
+      :area(name) => {
+        known = position_of(:known(name), positions)
+        compounds.push(CompoundColumns { name, area: at, known })
+      }
+      :known(name) => _ = position_of(:area(name), positions)
+      :other(text) => fail HeaderProblem.unknown(text)
     }
   }
 
   if compounds.is_empty() { fail HeaderProblem.no_compounds }
-  Columns { vial, role, standard_area, exclusion_reason, compounds }
+  Columns { vial, vial_type, standard_area, exclusion_reason, compounds }
 }
 
-// Headings with the same key are the same column. Any spaces before "area" or "known" count as one.
-fn key_of(heading: Str) -> Text {
-  (name, word) = split_last_word(heading)
-  unicode.name_key(
-    if unicode.name_key(word) is "area" | "known" { "{name} {word}" } else { heading }
-  )
+// The text in each case has no spaces around it.
+type Heading = area(compound: Str) | known(compound: Str) | other(Str)
+
+fn read_heading(text: Str) -> Heading {
+  trimmed = unicode.trim(text)
+  (rest, last_word) = unicode.split_suffix_where(trimmed, char => not char.is_space())
+  name = unicode.trim(rest)
+  match unicode.name_key(last_word) {
+    "area" if not name.is_empty() => :area(name)
+    "known" if not name.is_empty() => :known(name)
+    else => :other(trimmed)
+  }
 }
 
-// Neither part has spaces around it.
-fn split_last_word(heading: Str) -> (Str, Str) {
-  (rest, word) = unicode.split_suffix_where(unicode.trim(heading), char => not char.is_space())
-  (unicode.trim(rest), word)
+fn Heading.text(self) -> Text {
+  match self {
+    :area(name) => "{name} area"
+    :known(name) => "{name} known"
+    :other(text) => text
+  }
 }
 
-fn position_of(heading: Str, positions: Map<Text, Size>) -> Size {
-  positions.get(key_of(heading)) else fail HeaderProblem.missing(heading)
+// Headings with the same key are the same column.
+fn Heading.key(self) -> Text { unicode.name_key(@text()) }
+
+fn position_of(heading: Heading, positions: Map<Text, Size>) -> Size {
+  positions.get(heading.key()) else fail HeaderProblem.missing(heading.text())
 }

@@ -4,7 +4,7 @@ test "columns may be in any order and any case" {
   expect find_in("b KNOWN, Type,Vitamin A Area ,Internal Standard,vial,B area,vitamin a known,")
     == Columns {
       vial: 4,
-      role: 1,
+      vial_type: 1,
       standard_area: 3,
       compounds: [
         CompoundColumns { name: "Vitamin A", area: 2, known: 6 },

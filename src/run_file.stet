@@ -90,8 +90,8 @@ fn Row.add_to(self, edit compounds: List<Compound>, layout: Columns) {
     }
   }
 
-  vial_type = VialType.from_name(@cell(layout.role).lower_ascii())
-    else fail @bad_cell(layout.role, "expected calibrant, control or sample")
+  vial_type = VialType.from_name(@cell(layout.vial_type).lower_ascii())
+    else fail @bad_cell(layout.vial_type, "expected calibrant, control or sample")
   standard_area = @area(layout.standard_area)
   reason = if layout.exclusion_reason is some(column) { @cell(column) } else { "" }
   is_excluded = not is_empty_reason(reason)
