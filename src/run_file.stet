@@ -1,7 +1,7 @@
 // Reads a run: a CSV file with a row for each vial, in the order that they were injected.
 import csv
 import unicode
-import ./columns { Columns, HeaderProblem }
+import ./columns { Columns, CompoundColumns, HeaderProblem }
 import ./fraction { Fraction }
 import ./injection { Exclusion, Injection, Role, VialType }
 import ./numbers
@@ -25,46 +25,50 @@ pub fn parse(contents: [u8]) -> List<Compound> {
 fn read_compounds(text: Str) -> List<Compound> {
   trimmed = csv.repair(text, ',', csv.Leniency { trim_around_quotes: true })
   var reader = csv.reader(trimmed, ',')
-  if not next_row(edit reader) { fail BadFile { message: "the file is empty" } }
-  headings = copy reader.row
+  headings = read_headings(edit reader)
   layout = columns.find(headings)
   var compounds = layout.compounds.map(each => Compound { name: each.name, injections: [] })
-  while next_row(edit reader, layout.exclusion_reason) {
+  while next_row(edit reader) {
     row = Row { line_number: reader.line, headings, cells: reader.row }
-    row.add_to(edit compounds, layout)
+    if row.is_blank(layout) { continue }
+    row.check_shape()
+    vial = row.vial(layout)
+    for at, compound in layout.compounds {
+      compounds[at].injections.push(row.injection(vial, compound))
+    }
   }
 
   if compounds[0].injections.is_empty() { fail BadFile { message: "the file has no vials" } }
   compounds
 }
 
-// Moves to the next row that isn't blank. Spreadsheets leave rows that have nothing but commas.
-fn next_row(edit reader: csv.Reader, reason_column: Size? = none) -> Bool {
-  while reader.next() {
-    if reader.row.any(may_hide_rows) {
-      fail bad_line(
-        reader.line,
-        "a cell has both a comma and a line break: a quote may be unclosed, and would hide the rows after it",
-      )
-    }
-
-    for at, cell in reader.row {
-      is_empty = if at == reason_column {
-        is_empty_reason(cell)
-      } else {
-        unicode.trim(cell).is_empty()
-      }
-
-      if not is_empty { return true }
-    }
+// Returns the first row that isn't blank.
+fn read_headings(edit reader: csv.Reader) -> List<Text> {
+  while next_row(edit reader) {
+    if not reader.row.all(cell => is_empty_cell(cell)) { return reader.row }
   }
 
-  false
+  fail BadFile { message: "the file is empty" }
+}
+
+// Returns false at the end of the file.
+fn next_row(edit reader: csv.Reader) -> Bool {
+  if not reader.next() { return false }
+  if reader.row.any(may_hide_rows) {
+    fail bad_line(
+      reader.line,
+      "a cell has both a comma and a line break: a quote may be unclosed, and would hide the rows after it",
+    )
+  }
+
+  true
 }
 
 // Two stray quotes, such as ditto marks, make one cell of all the rows between them. A name may
 // have a line break or a comma, but with both it can't be told from those rows.
 fn may_hide_rows(cell: Text) -> Bool { cell.has(',') and (cell.has('\n') or cell.has('\r')) }
+
+fn is_empty_cell(cell: Str) -> Bool { unicode.trim(cell).is_empty() }
 
 fn is_empty_reason(cell: Str) -> Bool { unicode.trim_where(cell, is_unseen).is_empty() }
 
@@ -77,52 +81,85 @@ fn is_unseen(char: Char) -> Bool {
   }
 }
 
+// What a row says for every compound. The vial is excluded if it has a reason.
+type Vial { name: Str, vial_type: VialType, standard_area: Fraction, exclusion_reason: Str? }
+
+fn Vial.role(self, take known: Fraction?) -> Role {
+  if @exclusion_reason is some(reason) {
+    return :excluded(Exclusion { vial_type: @vial_type, known, reason })
+  }
+
+  match @vial_type {
+    :calibrant => :calibrant(known)
+    :control => :control(known)
+    :sample => :sample
+  }
+}
+
 type Row { line_number: Int, headings: [Text], cells: [Text] }
 
-fn Row.add_to(self, edit compounds: List<Compound>, layout: Columns) {
+// Spreadsheets leave rows that have nothing but commas. Such a row may have any number of cells.
+fn Row.is_blank(self, layout: Columns) -> Bool {
+  for at, cell in @cells {
+    is_empty = if at == layout.exclusion_reason {
+      is_empty_reason(cell)
+    } else {
+      is_empty_cell(cell)
+    }
+
+    if not is_empty { return false }
+  }
+
+  true
+}
+
+fn Row.check_shape(self) {
   if @cells.size != @headings.size {
     fail bad_line(@line_number, "a row has a different number of cells than the header")
   }
 
   for at, heading in @headings {
-    if unicode.trim(heading).is_empty() and not @cell(at).is_empty() {
+    if is_empty_cell(heading) and not is_empty_cell(@cells[at]) {
       fail bad_line(@line_number, "\"{@cell(at)}\" is in a column with no heading")
     }
   }
+}
 
+fn Row.vial(self, layout: Columns) -> Vial {
   vial_type = VialType.from_name(@cell(layout.vial_type).lower_ascii())
     else fail @bad_cell(layout.vial_type, "expected calibrant, control or sample")
-  standard_area = @area(layout.standard_area)
-  reason = if layout.exclusion_reason is some(column) { @cell(column) } else { "" }
-  is_excluded = not is_empty_reason(reason)
-  for at, compound in layout.compounds {
-    var role = @role(vial_type, compound.known)
-    if is_excluded {
-      role = :excluded(Exclusion { vial_type, known: role.known(), reason })
-    }
-
-    compounds[at].injections.push(Injection {
-      line_number: @line_number,
-      vial: @cell(layout.vial),
-      role,
-      area: @area(compound.area),
-      standard_area,
-    })
+  Vial {
+    name: @cell(layout.vial),
+    vial_type,
+    standard_area: @area(layout.standard_area),
+    exclusion_reason: @exclusion_reason(layout),
   }
 }
 
-fn Row.role(self, vial_type: VialType, known_column: Size) -> Role {
-  known = @number(known_column)
+fn Row.exclusion_reason(self, layout: Columns) -> Str? {
+  reason = @cell(try layout.exclusion_reason)
+  if is_empty_reason(reason) { none } else { reason }
+}
+
+fn Row.injection(self, vial: Vial, compound: CompoundColumns) -> Injection {
+  Injection {
+    line_number: @line_number,
+    vial: vial.name,
+    role: vial.role(@known(compound.known, vial.vial_type)),
+    area: @area(compound.area),
+    standard_area: vial.standard_area,
+  }
+}
+
+// Returns none if the cell is empty.
+fn Row.known(self, column: Size, vial_type: VialType) -> Fraction? {
+  known = try @number(column)
   match vial_type {
-    :calibrant => :calibrant(known)
-    :control if known is some(level) and not level.is_positive() => fail @bad_cell(
-      known_column,
-      "expected more than 0, since the tolerance is a percentage of it",
-    )
-    :control => :control(known)
+    :control if not known.is_positive() =>
+      fail @bad_cell(column, "expected more than 0, since the tolerance is a percentage of it")
+    :calibrant | :control => known
     // This may be a control with the wrong type, whose failure would go unnoticed.
-    :sample if known is not none => fail @bad_cell(known_column, "expected nothing for a sample")
-    :sample => :sample
+    :sample => fail @bad_cell(column, "expected nothing for a sample")
   }
 }
 
