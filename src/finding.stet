@@ -4,6 +4,7 @@ import ./controls
 import ./fraction { Fraction }
 import ./injection { Injection }
 import ./reading { Reading, Unreadable }
+import ./tolerance
 
 // The first four are for samples, the next two for controls, the next three for calibrants, and the
 // last for any vial.
@@ -194,7 +195,7 @@ pub spec fn is_control_fault(
     :no_known => known is none
     :outside_tolerance => known is some(level)
       and reading is :in_range(value) | :too_low(value) | :too_high(value)
-      and not controls.is_within(value, level, tolerance_percent)
+      and not tolerance.is_within(value, level, tolerance_percent)
     else => is_reading_fault(cause, reading)
   }
 }

@@ -1,9 +1,9 @@
 // Rejects the calibrants that are outside the calibrant tolerance, one at a time.
 import ./calibration { Calibration, Line, fit, is_fit_of }
-import ./controls
 import ./fraction { Fraction }
 import ./least_squares { ExactPoint, Point, exact_points }
 import ./rational { Rational }
+import ./tolerance
 
 part rejection_proof
 
@@ -194,7 +194,7 @@ fn reads_inside(point: Point, line: Line, percent: Fraction) -> Bool {
 
   value = line.concentration(point.ratio)
   proof inside_is_within(point, line, value, percent)
-  controls.is_close(value, point.known, percent)
+  tolerance.is_close(value, point.known, percent)
 }
 
 fn without(points: [Point], rejected: [Size]) -> List<Point> {

@@ -3,7 +3,7 @@ part of rejection
 
 proof fn inside_is_within(point: Point, line: Line, value: Fraction, percent: Fraction) {
   require rational.of(value) == line.reading(point.exact().y)
-  claim is_inside(point.exact(), line, percent) == controls.is_within(value, point.known, percent)
+  claim is_inside(point.exact(), line, percent) == tolerance.is_within(value, point.known, percent)
 }
 
 proof fn rest_are_inside(points: [Point], rejected: [Int], line: Line, percent: Fraction) {
