@@ -6,6 +6,8 @@ import ./least_squares { Point, exact_points }
 import ./rejection { Screening, is_outcome, remaining, screen }
 import ./weight { Weight }
 
+part calibrants_proof
+
 // How the analyst wants the line to be fitted. The tolerance is in percent.
 pub data Method { weight: Weight = :equal, calibrant_tolerance: Fraction? = none }
 
@@ -127,70 +129,4 @@ fn usable_points(injections: [Injection], weight: Weight) -> List<Point> {
   }
 
   points
-}
-
-// Whether there's a point for each usable calibrant, in the same order.
-pub spec fn are_points_of(points: [Point], injections: [Injection], weight: Weight) -> Bool {
-  opaque
-  last = injections.last() else return points.size == 0
-  earlier = injections[..injections.size - 1]
-  if not is_usable(last) { return are_points_of(points, earlier, weight) }
-  points.last() is some(last_point)
-    and calibration.is_point_of(last_point, last, weight)
-    and are_points_of(points[..points.size - 1], earlier, weight)
-}
-
-proof fn points_match(points: [Point], injections: [Injection], weight: Weight) {
-  require are_points_of(points, injections, weight)
-  decreases injections.size
-  claim exact_points(points) == points_of(injections, weight)
-  claim points.size == usable_count(injections)
-  claim every each in points { calibration.is_calibrated_at(injections, each.known) }
-  claim every injection in injections {
-    if is_usable(injection) {
-      any each in points { injection.role == :calibrant(each.known) }
-    }
-  }
-
-  if injections.last() is some(last) {
-    count = if is_usable(last) { points.size - 1 } else { points.size }
-    points_match(points[..count], injections[..injections.size - 1], weight)
-  }
-}
-
-proof fn ratios_match(points: [Point], injections: [Injection], weight: Weight) {
-  require are_points_of(points, injections, weight)
-  decreases injections.size
-  claim every each in points {
-    any injection in injections { is_usable_at_ratio(injection, each.ratio) }
-  }
-
-  claim every injection in injections {
-    if is_usable(injection) {
-      any each in points { is_usable_at_ratio(injection, each.ratio) }
-    }
-  }
-
-  if injections.last() is some(last) {
-    count = if is_usable(last) { points.size - 1 } else { points.size }
-    ratios_match(points[..count], injections[..injections.size - 1], weight)
-  }
-}
-
-proof fn used_are_remaining(
-  injections: [Injection],
-  is_used: [Bool],
-  points: [Point],
-  rejected: [Int],
-  weight: Weight,
-) {
-  require are_points_of(points, injections, weight), marks_used(is_used, injections, rejected)
-  claim are_points_of(remaining(points, rejected), used_of(injections, is_used), weight)
-
-  if injections.last() is some(last) {
-    earlier = injections[..injections.size - 1]
-    count = if is_usable(last) { points.size - 1 } else { points.size }
-    points_match(points[..count], earlier, weight)
-    used_are_remaining(earlier, is_used, points[..count], rejected, weight)
-  }
 }
