@@ -111,7 +111,7 @@ fn mark_used(injections: [Injection], rejected: [Size]) -> List<Bool> {
   for at, injection in injections {
     invariant is_used.size == at and position == usable_count(injections[..at])
 
-    is_point = point(injection, :equal) is not none
+    is_point = calibration.usable_level(injection) is not none
     is_used.push(is_point and not rejected.has(position))
     if is_point { position += 1 }
   }

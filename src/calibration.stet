@@ -57,15 +57,27 @@ pub spec fn is_point_of(usable: Point, injection: Injection, weight: Weight) -> 
     and rational.of(usable.weight) == weight.exactly_at(rational.of(usable.known))
 }
 
+// Returns a usable calibrant's known concentration, or none for any other vial.
+pub fn usable_level(injection: Injection) -> Fraction? {
+  claim (result is not none) == is_usable(injection)
+  claim if result is some(known) { injection.role == :calibrant(known) }
+
+  :calibrant(some(known)) = injection.role else return none
+
+  // A blank would start the range at 0, though it doesn't show that any amount can be measured.
+  if known.is_positive() and injection.has_peak() and injection.has_standard() {
+    known
+  } else {
+    none
+  }
+}
+
 // Returns what an injection adds to the fit, which is none unless it's a usable calibrant.
 pub fn point(injection: Injection, weight: Weight) -> Point? {
   claim (result is not none) == is_usable(injection)
   claim if result is some(usable) { is_point_of(usable, injection, weight) }
 
-  :calibrant(some(known)) = injection.role else return none
-
-  // A blank would start the range at 0, though it doesn't show that any amount can be measured.
-  if not known.is_positive() or not injection.has_peak() { return none }
+  known = try usable_level(injection)
   Point { known, ratio: try injection.ratio(), weight: weight.at(known) }
 }
 

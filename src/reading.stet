@@ -1,5 +1,5 @@
 // Turns one injection's areas into a concentration, before any control is considered.
-import ./calibration { Calibration, FitProblem, Line, exact_ratio, is_usable, point }
+import ./calibration { Calibration, FitProblem, Line, exact_ratio, is_usable, usable_level }
 import ./fraction { Fraction, at_most }
 import ./injection { Injection }
 import ./rational
@@ -79,8 +79,9 @@ pub fn deviation(injection: Injection, calibration: Calibration) -> Fraction? {
   }
 
   :fitted(line) = calibration else return none
-  usable = try point(injection, :equal)
-  line.concentration(usable.ratio).minus(usable.known).times(Fraction.of(100)).over(usable.known)
+  known = try usable_level(injection)
+  value = line.concentration(try injection.ratio())
+  value.minus(known).times(Fraction.of(100)).over(known)
 }
 
 fn place_in_range(ratio: Fraction, line: Line) -> Reading {
