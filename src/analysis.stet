@@ -1,10 +1,11 @@
 // Quantifies one compound across a whole run.
 import ./calibrants { Calibrated, Method, calibrate, is_made_from, usable_count, used_of }
-import ./calibration { Calibration, exact_ratio, is_calibrated_at, is_usable }
+import ./calibration { Axis, Calibration, exact_ratio, is_usable }
 import ./controls { has_no_control, is_control, is_nearest_after, is_nearest_before, reads_within }
 import ./finding { Bracket, Cause, Finding, Status }
 import ./fraction { Fraction, at_most }
 import ./injection { Injection }
+import ./rational
 import ./reading { Reading, is_on_line, measure }
 
 part bystander_proof, exclusion_proof
@@ -102,9 +103,13 @@ pub fn analyze(
         and injection.area.top() > 0
         and result.calibration is :fitted(line)
         and is_on_line(line, value, injection)
-        and line.covers(value)
-        and is_calibrated_at(injections, line.low)
-        and is_calibrated_at(injections, line.high)
+        and line.range.covers(rational.of(value))
+        and injections.any(
+          each => Axis.concentration.of_calibrant(each) == rational.of(line.range.low)
+        )
+        and injections.any(
+          each => Axis.concentration.of_calibrant(each) == rational.of(line.range.high)
+        )
     }
   }
 

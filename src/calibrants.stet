@@ -1,8 +1,9 @@
 // Decides which of a run's calibrants are used, and calibrates with those.
-import ./calibration { Calibration, is_usable, is_usable_at_ratio, point, points_of }
+import ./calibration { Axis, Calibration, is_usable, point, points_of }
 import ./fraction { Fraction }
 import ./injection { Injection }
 import ./least_squares { Point, exact_points }
+import ./rational
 import ./rejection { Screening, is_outcome, remaining, screen }
 import ./weight { Weight }
 
@@ -27,15 +28,15 @@ pub spec fn used_of(injections: [Injection], is_used: [Bool]) -> [Injection] {
   if is_used.get(at) == true { rest + [last] } else { rest }
 }
 
-pub spec fn is_used_at(injections: [Injection], is_used: [Bool], level: Fraction) -> Bool {
+// Whether some used calibrant has this concentration or ratio.
+pub spec fn is_used_at(
+  injections: [Injection],
+  is_used: [Bool],
+  axis: Axis,
+  value: Fraction,
+) -> Bool {
   any at, injection in injections {
-    is_used.get(at) == true and injection.role == :calibrant(level)
-  }
-}
-
-pub spec fn is_used_at_ratio(injections: [Injection], is_used: [Bool], ratio: Fraction) -> Bool {
-  any at, injection in injections {
-    is_used.get(at) == true and is_usable_at_ratio(injection, ratio)
+    is_used.get(at) == true and axis.of_calibrant(injection) == rational.of(value)
   }
 }
 
@@ -59,8 +60,9 @@ pub spec fn is_made_from(
   method: Method,
 ) -> Bool {
   opaque
-  is_outcome(calibration, points_of(used, method.weight), usable, method.calibrant_tolerance)
-    and if calibration is :fitted(line) { line.has_range_of(used) and line.has_ratios_of(used) }
+  points = points_of(used, method.weight)
+  is_outcome(calibration, points, usable, method.calibrant_tolerance)
+    and if calibration is :fitted(line) { line.spans(points) }
 }
 
 pub fn calibrate(injections: [Injection], method: Method = Method {}) -> Calibrated {
@@ -73,10 +75,10 @@ pub fn calibrate(injections: [Injection], method: Method = Method {}) -> Calibra
   )
 
   claim if result.calibration is :fitted(line) {
-    is_used_at(injections, result.is_used, line.low)
-      and is_used_at(injections, result.is_used, line.high)
-      and is_used_at_ratio(injections, result.is_used, line.low_ratio)
-      and is_used_at_ratio(injections, result.is_used, line.high_ratio)
+    every axis: Axis {
+      is_used_at(injections, result.is_used, axis, axis.of_line(line).low)
+        and is_used_at(injections, result.is_used, axis, axis.of_line(line).high)
+    }
   }
 
   claim every at, injection in injections {
@@ -99,8 +101,7 @@ pub fn calibrate(injections: [Injection], method: Method = Method {}) -> Calibra
   proof used_are_remaining(injections, is_used, points, rejected, method.weight)
   proof points_match(points, injections, method.weight)
   proof points_match(remaining(points, rejected), used, method.weight)
-  proof ratios_match(remaining(points, rejected), used, method.weight)
-  prove if calibration is :fitted(line) { line.has_ratios_of(used) }
+  proof points_are_calibrants(used, method.weight)
   Calibrated { calibration, is_used }
 }
 

@@ -17,12 +17,6 @@ proof fn points_match(points: [Point], injections: [Injection], weight: Weight) 
   decreases injections.size
   claim exact_points(points) == points_of(injections, weight)
   claim points.size == usable_count(injections)
-  claim every each in points { calibration.is_calibrated_at(injections, each.known) }
-  claim every injection in injections {
-    if is_usable(injection) {
-      any each in points { injection.role == :calibrant(each.known) }
-    }
-  }
 
   if injections.last() is some(last) {
     count = if is_usable(last) { points.size - 1 } else { points.size }
@@ -30,22 +24,15 @@ proof fn points_match(points: [Point], injections: [Injection], weight: Weight) 
   }
 }
 
-proof fn ratios_match(points: [Point], injections: [Injection], weight: Weight) {
-  require are_points_of(points, injections, weight)
-  decreases injections.size
-  claim every each in points {
-    any injection in injections { is_usable_at_ratio(injection, each.ratio) }
-  }
-
-  claim every injection in injections {
-    if is_usable(injection) {
-      any each in points { is_usable_at_ratio(injection, each.ratio) }
+proof fn points_are_calibrants(injections: [Injection], weight: Weight) {
+  claim every axis: Axis {
+    every each in points_of(injections, weight) {
+      any injection in injections { axis.of_calibrant(injection) == axis.of_point(each) }
     }
   }
 
-  if injections.last() is some(last) {
-    count = if is_usable(last) { points.size - 1 } else { points.size }
-    ratios_match(points[..count], injections[..injections.size - 1], weight)
+  if injections.size > 0 {
+    points_are_calibrants(injections[..injections.size - 1], weight)
   }
 }
 

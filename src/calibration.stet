@@ -1,19 +1,18 @@
 // Fits a straight line to a compound's calibrants, by weighted least squares.
-import ./fraction { Fraction, at_most }
+import ./fraction { Fraction }
 import ./injection { Injection }
 import ./least_squares { ExactPoint, Point, exact_points, has_two_levels, is_best_fit }
 import ./rational { Rational }
+import ./span { Span }
 import ./weight { Weight }
 
-// ratio = slope * concentration + intercept. The calibrated range is `low` to `high`, with both
-// ends included. The calibrants' own ratios run from `low_ratio` to `high_ratio`.
+// ratio = slope * concentration + intercept. `range` is the calibrated range, which is the span of
+// the calibrants' concentrations, and `ratios` is the span of their own ratios.
 pub type Line {
   pub readonly slope: Fraction,
   pub readonly intercept: Fraction,
-  pub readonly low: Fraction,
-  pub readonly high: Fraction,
-  pub readonly low_ratio: Fraction,
-  pub readonly high_ratio: Fraction,
+  pub readonly range: Span,
+  pub readonly ratios: Span,
 }
   claim @slope.top() > 0
 
@@ -81,31 +80,33 @@ pub fn point(injection: Injection, weight: Weight) -> Point? {
   Point { known, ratio: try injection.ratio(), weight: weight.at(known) }
 }
 
-pub spec fn is_calibrated_at(injections: [Injection], level: Fraction) -> Bool {
-  any injection in injections { is_usable(injection) and injection.role == :calibrant(level) }
+// What holds of a line's range holds of its ratios too, so the claims say it of either axis.
+pub spec type Axis = concentration | ratio
+
+pub spec fn Axis.of_line(self, line: Line) -> Span {
+  if self is :concentration { line.range } else { line.ratios }
 }
 
-// Whether the range runs from the lowest usable calibrant to the highest, and no further.
-pub spec fn Line.has_range_of(self, injections: [Injection]) -> Bool {
-  is_calibrated_at(injections, @low)
-    and is_calibrated_at(injections, @high)
-    and every injection in injections {
-      if is_usable(injection) and injection.role is :calibrant(some(known)) { @covers(known) }
-    }
+pub spec fn Axis.of_point(self, point: ExactPoint) -> Rational {
+  if self is :concentration { point.x } else { point.y }
 }
 
-pub spec fn is_usable_at_ratio(injection: Injection, ratio: Fraction) -> Bool {
-  is_usable(injection) and exact_ratio(injection) == rational.of(ratio)
+// This is none unless the injection is a usable calibrant.
+pub spec fn Axis.of_calibrant(self, injection: Injection) -> Rational? {
+  if not is_usable(injection) { return none }
+  :calibrant(some(known)) = injection.role else return none
+  if self is :concentration { rational.of(known) } else { exact_ratio(injection) }
 }
 
-// Whether the ratios run from the usable calibrants' smallest to their largest, and no further.
-pub spec fn Line.has_ratios_of(self, injections: [Injection]) -> Bool {
+// Whether each of the line's spans runs from the lowest point to the highest, and no further.
+pub spec fn Line.spans(self, points: [ExactPoint]) -> Bool {
   opaque
-  injections.any(each => is_usable_at_ratio(each, @low_ratio))
-    and injections.any(each => is_usable_at_ratio(each, @high_ratio))
-    and every injection in injections {
-      if is_usable(injection) { @covers_ratio(exact_ratio(injection)) }
-    }
+  every axis: Axis {
+    Span { low, high } = axis.of_line(self)
+    points.any(each => axis.of_point(each) == rational.of(low))
+      and points.any(each => axis.of_point(each) == rational.of(high))
+      and every each in points { axis.of_line(self).covers(axis.of_point(each)) }
+  }
 }
 
 // Whether the line is the least-squares fit, or else the reason given for having none is true.
@@ -121,47 +122,14 @@ pub spec fn is_fit_of(calibration: Calibration, points: [ExactPoint]) -> Bool {
 }
 
 pub fn fit(points: [Point]) -> Calibration {
-  claim if result is :fitted(line) { line.spans(points) }
+  claim if result is :fitted(line) { line.spans(exact_points(points)) }
   claim is_fit_of(result, exact_points(points))
 
-  (low, high) = range_of(points.map(each => each.known)) else return :unfit(:too_few_levels)
-  (low_ratio, high_ratio) =
-    range_of(points.map(each => each.ratio)) else return :unfit(:too_few_levels)
   (slope, intercept) = least_squares.solve(points) else return :unfit(:too_few_levels)
   if not slope.is_positive() { return :unfit(:not_rising) }
-  :fitted(Line { slope, intercept, low, high, low_ratio, high_ratio })
-}
-
-pub spec fn Line.spans(self, points: [Point]) -> Bool {
-  points.any(each => each.known == @low)
-    and points.any(each => each.known == @high)
-    and points.any(each => each.ratio == @low_ratio)
-    and points.any(each => each.ratio == @high_ratio)
-    and every each in points {
-      @covers(each.known) and @covers_ratio(rational.of(each.ratio))
-    }
-}
-
-// Returns the lowest and the highest value.
-pub fn range_of(values: [Fraction]) -> (Fraction, Fraction)? {
-  claim (result is none) == values.is_empty()
-  claim if result is some((low, high)) {
-    values.has(low)
-      and values.has(high)
-      and every value in values { at_most(low, value) and at_most(value, high) }
-  }
-
-  if values.is_empty() { return none }
-  var lowest = 0, highest = 0
-  for at, value in values {
-    invariant every done in 0..at { at_most(values[lowest], values[done]) }
-    invariant every done in 0..at { at_most(values[done], values[highest]) }
-
-    if value.is_below(values[lowest]) { lowest = at }
-    if values[highest].is_below(value) { highest = at }
-  }
-
-  (values[lowest], values[highest])
+  range = Span.of(points.map(each => each.known))
+  ratios = Span.of(points.map(each => each.ratio))
+  :fitted(Line { slope, intercept, range, ratios })
 }
 
 // Returns the concentration at which the line has this ratio, even if that's outside the range.
@@ -183,12 +151,4 @@ pub spec fn Line.has_ratio_at(self, concentration: Fraction, top: Int, bottom: I
     + @intercept.top() * @slope.bottom() * concentration.bottom()
   line_bottom = @slope.bottom() * concentration.bottom() * @intercept.bottom()
   line_top * bottom == top * line_bottom
-}
-
-pub spec fn Line.covers(self, concentration: Fraction) -> Bool {
-  at_most(@low, concentration) and at_most(concentration, @high)
-}
-
-pub spec fn Line.covers_ratio(self, ratio: Rational) -> Bool {
-  rational.of(@low_ratio).is_at_most(ratio) and ratio.is_at_most(rational.of(@high_ratio))
 }

@@ -27,7 +27,7 @@ test "a blank has no part in the line or the range, and isn't one of its two con
 
 test "the smallest concentration above 0 isn't a blank" {
   expect calibrate([calibrant("1e-999", "1"), calibrant("10", "20")]).calibration is :fitted(line)
-    and line.low.equals(number("1e-999"))
+    and line.range.low.equals(number("1e-999"))
 }
 
 test "a line needs two concentrations" {
@@ -55,7 +55,7 @@ test "the weighted residuals sum to 0, alone and times concentration" (rows: Lis
     for _ in 0..power { residual = residual.over(x) }
     plain = plain.plus(residual)
     weighted = weighted.plus(residual.times(x))
-    expect not x.is_below(line.low) and not line.high.is_below(x)
+    expect not x.is_below(line.range.low) and not line.range.high.is_below(x)
   }
 
   expect plain.equals(Fraction.of(0)) and weighted.equals(Fraction.of(0))

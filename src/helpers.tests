@@ -32,8 +32,9 @@ pub fn sample(area: Str, standard_area: Str = "1") -> Injection {
 // Returns the line's slope, intercept and range, or the reason for having none.
 pub fn describe(calibration: Calibration) -> Text {
   match calibration {
-    :fitted(line) =>
-      [line.slope, line.intercept, line.low, line.high].map(each => numbers.text(each)).join(" ")
+    :fitted(line) => [line.slope, line.intercept, line.range.low, line.range.high]
+      .map(each => numbers.text(each))
+      .join(" ")
     :unfit(problem) => problem.name
   }
 }

@@ -1,6 +1,6 @@
 // Turns one injection's areas into a concentration, before any control is considered.
 import ./calibration { Calibration, FitProblem, Line, exact_ratio, is_usable, usable_level }
-import ./fraction { Fraction, at_most }
+import ./fraction { Fraction }
 import ./injection { Injection }
 import ./rational
 
@@ -35,19 +35,19 @@ pub spec fn is_reading_of(
     :fitted(_) if injection.area.top() <= 0 => reading == :unreadable(:no_peak)
     :fitted(line) => match reading {
       :in_range(value) => is_on_line(line, value, injection)
-        and line.covers(value)
-        and line.covers_ratio(exact_ratio(injection))
+        and line.range.covers(rational.of(value))
+        and line.ratios.covers(exact_ratio(injection))
       :too_low(value) => is_on_line(line, value, injection)
-        and if line.covers(value) {
-          not rational.of(line.low_ratio).is_at_most(exact_ratio(injection))
+        and if line.range.covers(rational.of(value)) {
+          line.ratios.starts_above(exact_ratio(injection))
         } else {
-          not at_most(line.low, value)
+          line.range.starts_above(rational.of(value))
         }
       :too_high(value) => is_on_line(line, value, injection)
-        and if line.covers(value) {
-          not exact_ratio(injection).is_at_most(rational.of(line.high_ratio))
+        and if line.range.covers(rational.of(value)) {
+          line.ratios.ends_below(exact_ratio(injection))
         } else {
-          not at_most(value, line.high)
+          line.range.ends_below(rational.of(value))
         }
       :unreadable(_) => false
     }
@@ -86,11 +86,11 @@ pub fn deviation(injection: Injection, calibration: Calibration) -> Fraction? {
 
 fn place_in_range(ratio: Fraction, line: Line) -> Reading {
   value = line.concentration(ratio)
-  if value.is_below(line.low) { return :too_low(value) }
-  if line.high.is_below(value) { return :too_high(value) }
+  if value.is_below(line.range.low) { return :too_low(value) }
+  if line.range.high.is_below(value) { return :too_high(value) }
 
   // A line that fits one end badly can put a ratio inside the range that no calibrant came near.
-  if ratio.is_below(line.low_ratio) { return :too_low(value) }
-  if line.high_ratio.is_below(ratio) { return :too_high(value) }
+  if ratio.is_below(line.ratios.low) { return :too_low(value) }
+  if line.ratios.high.is_below(ratio) { return :too_high(value) }
   :in_range(value)
 }

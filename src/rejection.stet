@@ -3,6 +3,7 @@ import ./calibration { Calibration, Line, fit, is_fit_of }
 import ./fraction { Fraction }
 import ./least_squares { ExactPoint, Point, exact_points }
 import ./rational { Rational }
+import ./span { Span }
 import ./tolerance
 
 part rejection_proof
@@ -112,7 +113,7 @@ pub spec fn error_without(points: [Point], rejected: [Int], at: Int) -> Rational
 pub fn screen(points: [Point], tolerance_percent: Fraction?) -> Screening {
   spec used = remaining(points, result.rejected)
   claim is_outcome(result.calibration, exact_points(used), points.size, tolerance_percent)
-  claim if result.calibration is :fitted(line) { line.spans(used) }
+  claim if result.calibration is :fitted(line) { line.spans(exact_points(used)) }
   claim if tolerance_percent is none { result.rejected.size == 0 }
   claim every turn, position in result.rejected {
     tolerance_percent is some(percent)
@@ -140,7 +141,7 @@ fn next_step(points: [Point], rejected: [Size], percent: Fraction) -> Step {
     is_outcome(calibration, exact_points(used), points.size, percent)
   }
 
-  claim if result is :stop(:fitted(line)) { line.spans(used) }
+  claim if result is :stop(:fitted(line)) { line.spans(exact_points(used)) }
   claim if result is :reject(position) { is_next_to_reject(points, rejected, position, percent) }
 
   rest = without(points, rejected)
@@ -213,6 +214,7 @@ fn spans_three_levels(points: [Point]) -> Bool {
 
   levels = points.map(each => each.known)
   proof levels_match(points, levels)
-  (low, high) = calibration.range_of(levels) else return false
+  if levels.is_empty() { return false }
+  Span { low, high } = Span.of(levels)
   levels.any(level => low.is_below(level) and level.is_below(high))
 }

@@ -113,7 +113,7 @@ fn deviation_text(injection: Injection, calibration: Calibration) -> Text {
 fn concentration_text(found: Finding, calibration: Calibration) -> Text {
   value = found.concentration else return ""
   :fitted(line) = calibration else panic("a concentration comes from a line")
-  numbers.text_within(value, line.low, line.high)
+  numbers.text_within(value, line.range.low, line.range.high)
 }
 
 fn calibration_text(calibration: Calibration) -> Text {
@@ -122,7 +122,7 @@ fn calibration_text(calibration: Calibration) -> Text {
     :fitted(line) => {
       sign = if line.intercept.numerator.negative { "-" } else { "+" }
       (slope, intercept) = (numbers.text(line.slope), numbers.text(line.intercept.abs()))
-      range = "{numbers.exact_text(line.low)} to {numbers.exact_text(line.high)}"
+      range = "{numbers.exact_text(line.range.low)} to {numbers.exact_text(line.range.high)}"
       "ratio = {slope} * concentration {sign} {intercept}, calibrated from {range}"
     }
   }
