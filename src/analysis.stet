@@ -3,9 +3,9 @@ import ./calibrants { Calibrated, Method, calibrate, is_made_from, usable_count,
 import ./calibration { Axis, Calibration, exact_ratio, is_usable }
 import ./controls { has_no_control, is_control, is_nearest_after, is_nearest_before, reads_within }
 import ./finding { Bracket, Cause, Finding, Status }
-import ./fraction { Fraction, at_most }
+import ./fraction { Fraction }
 import ./injection { Injection }
-import ./rational
+import ./rational { Rational }
 import ./reading { Reading, is_on_line, measure }
 
 part bystander_proof, exclusion_proof
@@ -59,12 +59,31 @@ pub spec fn has_status(findings: [Finding], at: Size, status: Status) -> Bool {
   at < findings.size and findings[at].status == status
 }
 
-pub spec fn has_ratio_at_most(a: Injection, b: Injection) -> Bool {
-  a.standard_area.top() > 0
-    and b.standard_area.top() > 0
-    and exact_ratio(a).is_at_most(exact_ratio(b))
+// Whether some used calibrant is at or below a concentration or a ratio, and some is at or above
+// it.
+pub spec fn is_between_used(
+  value: Rational,
+  axis: Axis,
+  injections: [Injection],
+  findings: [Finding],
+) -> Bool {
+  opaque
+  has_lower = any at, injection in injections {
+    has_status(findings, at, :used)
+      and axis.of_calibrant(injection) is some(lower)
+      and lower.is_at_most(value)
+  }
+
+  has_higher = any at, injection in injections {
+    has_status(findings, at, :used)
+      and axis.of_calibrant(injection) is some(higher)
+      and value.is_at_most(higher)
+  }
+
+  has_lower and has_higher
 }
 
+// The claims are arranged by the rules in NOTES.md, and each group begins with its rule's name.
 pub fn analyze(
   injections: [Injection],
   tolerance_percent: Fraction,
@@ -72,8 +91,8 @@ pub fn analyze(
 ) -> Analysis {
   claim result.findings.size == injections.size
 
-  // The line is the best fit to the used calibrants, which meet any calibrant tolerance, and the
-  // range is theirs. Or else there's a true reason for having no line.
+  // The line: it's the best fit to the used calibrants, which meet any calibrant tolerance, and its
+  // spans are theirs. Or else there's a true reason for having no line.
   spec calibrated = calibrate(injections, method)
   claim result.method == method and result.calibration == calibrated.calibration
   claim is_made_from(
@@ -96,34 +115,34 @@ pub fn analyze(
     }
   }
 
-  // A number needs both peaks, lies on the line, and is between two usable calibrants.
-  claim every at, injection in injections {
-    if result.findings[at].concentration is some(value) {
-      injection.standard_area.top() > 0
-        and injection.area.top() > 0
-        and result.calibration is :fitted(line)
-        and is_on_line(line, value, injection)
-        and line.range.covers(rational.of(value))
-        and injections.any(
-          each => Axis.concentration.of_calibrant(each) == rational.of(line.range.low)
-        )
-        and injections.any(
-          each => Axis.concentration.of_calibrant(each) == rational.of(line.range.high)
-        )
-    }
-  }
-
-  // A number is the vial's own reading. A control in range always has one, and a calibrant never.
+  // Numbers: one is the vial's own reading, which needs both peaks and lies on the line. A control
+  // in range always has one, and a calibrant never.
   claim every at, injection in injections {
     reading = measure(injection, result.calibration)
     if result.findings[at].concentration is some(value) {
-      reading == :in_range(value) and injection.role is not :calibrant(_)
+      reading == :in_range(value)
+        and injection.role is not :calibrant(_)
+        and injection.standard_area.top() > 0
+        and injection.area.top() > 0
+        and result.calibration is :fitted(line)
+        and is_on_line(line, value, injection)
     } else {
       not (reading is :in_range(_) and injection.role is :control(_))
     }
   }
 
-  // A control passes exactly when it reads within the tolerance.
+  // The range: a number is inside it, and nobody is given one unless used calibrants vouch for it
+  // from both sides, by their concentrations and by their ratios.
+  claim every at, injection in injections {
+    if result.findings[at].concentration is some(value) {
+      result.calibration is :fitted(line)
+        and line.range.covers(rational.of(value))
+        and is_between_used(rational.of(value), :concentration, injections, result.findings)
+        and is_between_used(exact_ratio(injection), :ratio, injections, result.findings)
+    }
+  }
+
+  // Controls: one passes exactly when it reads within the tolerance.
   claim every at, injection in injections {
     if injection.role is :control(known) {
       (result.findings[at].status == :passed)
@@ -133,107 +152,16 @@ pub fn analyze(
     }
   }
 
-  // A sample gets a number exactly when it reads in range, between passing controls.
-  claim every at, injection in injections {
-    if injection.role is :sample {
-      (result.findings[at].concentration is not none)
-        == (measure(injection, result.calibration) is :in_range(_)
-          and is_bracketed(injections, result.findings, at))
-    }
-  }
-
-  // A sample has a cause exactly when it has no number, and says so if it's out of range.
+  // Samples: a status follows from the reading and the controls. A sample is valid, and gets a
+  // number, exactly when it reads in range between passing controls.
   claim every at, injection in injections {
     if injection.role is :sample {
       found = result.findings[at]
-      (found.concentration is none) == (found.causes.size > 0)
-        and (found.concentration is none) == (found.status != :valid)
-        and finding.marks_range(found, measure(injection, result.calibration))
-    }
-  }
-
-  // A sample's status follows from its reading and its controls.
-  claim every at, injection in injections {
-    if injection.role is :sample {
-      finding.is_sample_status(
-        result.findings[at].status,
-        measure(injection, result.calibration),
-        is_bracketed(injections, result.findings, at),
-      )
-    }
-  }
-
-  // An excluded vial has no number, and its reason is its only cause. No other is called excluded.
-  claim every at, injection in injections {
-    found = result.findings[at]
-    if injection.role is :excluded(exclusion) {
-      found.status == :excluded
-        and found.concentration is none
-        and found.causes == [:excluded(exclusion.reason)]
-    } else {
-      found.status != :excluded
-    }
-  }
-
-  // Every cause that's given is true, and every cause that's true is given.
-  claim every at, injection in injections {
-    every cause: Cause {
       reading = measure(injection, result.calibration)
-      result.findings[at].causes.has(cause) == match injection.role {
-        :calibrant(_) =>
-          finding.is_calibrant_fault(cause, injection, result.findings[at].status == :used)
-        :control(known) => finding.is_control_fault(cause, reading, known, tolerance_percent)
-        :sample => is_sample_fault(cause, reading, injections, result.findings, at)
-        :excluded(exclusion) => cause == :excluded(exclusion.reason)
-      }
-    }
-  }
-
-  // A vial whose internal standard is missing is never taken to have told us anything.
-  claim every at, injection in injections {
-    if injection.standard_area.top() <= 0 {
-      result.findings[at].status is :invalid | :failed | :left_out | :excluded
-    }
-  }
-
-  // Nobody is given a number for less than some calibrant showed to be measurable.
-  claim every found in result.findings {
-    if found.concentration is some(value) {
-      any injection in injections {
-        injection.role is :calibrant(some(known))
-          and known.top() > 0
-          and injection.area.top() > 0
-          and injection.standard_area.top() > 0
-          and at_most(known, value)
-      }
-    }
-  }
-
-  // Nobody is given a number that only a rejected calibrant would vouch for.
-  claim every found in result.findings {
-    if found.concentration is some(value) {
-      (any at, lower in injections {
-        result.findings[at].status == :used
-          and lower.role is :calibrant(some(known))
-          and at_most(known, value)
-      })
-        and any at, higher in injections {
-          result.findings[at].status == :used
-            and higher.role is :calibrant(some(known))
-            and at_most(value, known)
-        }
-    }
-  }
-
-  // Nobody is given a number for a peak that's smaller or larger than all of the used calibrants'.
-  claim every at, injection in injections {
-    if result.findings[at].concentration is not none {
-      (any other, lower in injections {
-        result.findings[other].status == :used and has_ratio_at_most(lower, injection)
-      })
-        and any other, higher in injections {
-          result.findings[other].status == :used and has_ratio_at_most(injection, higher)
-        }
+      has_passing_controls = is_bracketed(injections, result.findings, at)
+      finding.is_sample_status(found.status, reading, has_passing_controls)
+        and (found.concentration is not none) == (found.status == :valid)
+        and (found.concentration is not none) == (reading is :in_range(_) and has_passing_controls)
     }
   }
 
@@ -247,6 +175,47 @@ pub fn analyze(
           and has_no_control(injections, min(at, other) + 1, max(at, other)) {
         result.findings[at].status == :invalid and result.findings[at].concentration is none
       }
+    }
+  }
+
+  // The internal standard: a vial without one is never taken to have told us anything.
+  claim every at, injection in injections {
+    if injection.standard_area.top() <= 0 {
+      result.findings[at].status is :invalid | :failed | :left_out | :excluded
+    }
+  }
+
+  // Vials that take no part: an excluded one has no number, and its reason is its only cause. No
+  // other is called excluded. The lemmas in this module's parts say what such vials leave alone.
+  claim every at, injection in injections {
+    found = result.findings[at]
+    if injection.role is :excluded(exclusion) {
+      found.status == :excluded
+        and found.concentration is none
+        and found.causes == [:excluded(exclusion.reason)]
+    } else {
+      found.status != :excluded
+    }
+  }
+
+  // Causes: every one that's given is true, and every one that's true is given.
+  claim every at, injection in injections {
+    every cause: Cause {
+      reading = measure(injection, result.calibration)
+      result.findings[at].causes.has(cause) == match injection.role {
+        :calibrant(_) =>
+          finding.is_calibrant_fault(cause, injection, result.findings[at].status == :used)
+        :control(known) => finding.is_control_fault(cause, reading, known, tolerance_percent)
+        :sample => is_sample_fault(cause, reading, injections, result.findings, at)
+        :excluded(exclusion) => cause == :excluded(exclusion.reason)
+      }
+    }
+  }
+
+  // A sample has a cause exactly when it has no number.
+  claim every at, injection in injections {
+    if injection.role is :sample {
+      (result.findings[at].concentration is none) == (result.findings[at].causes.size > 0)
     }
   }
 

@@ -93,7 +93,6 @@ pub fn of_control(reading: Reading, known: Fraction?, tolerance_percent: Fractio
     == (known is some(level) and controls.reads_within(reading, level, tolerance_percent))
   claim if result.concentration is some(value) { reading == :in_range(value) }
   claim if reading is :in_range(_) { result.concentration is not none }
-  claim marks_range(result, reading)
   claim every cause: Cause {
     result.causes.has(cause) == is_control_fault(cause, reading, known, tolerance_percent)
   }
@@ -116,7 +115,6 @@ pub fn of_sample(reading: Reading, before: Bracket, after: Bracket) -> Finding {
   claim (result.concentration is not none)
     == (reading is :in_range(_) and before == :passed and after == :passed)
   claim if result.concentration is some(value) { reading == :in_range(value) }
-  claim marks_range(result, reading)
   claim (result.concentration is none) == (result.causes.size > 0)
   claim is_sample_status(result.status, reading, before == :passed and after == :passed)
   claim every cause: Cause {
@@ -160,11 +158,6 @@ pub spec fn is_sample_status(status: Status, reading: Reading, is_bracketed: Boo
     :invalid => not is_bracketed or reading is :unreadable(:no_standard) | :unreadable(:no_line(_))
     :passed | :failed | :used | :left_out | :rejected | :excluded => false
   }
-}
-
-pub spec fn marks_range(finding: Finding, reading: Reading) -> Bool {
-  finding.causes.has(:too_low) == (reading is :too_low(_))
-    and finding.causes.has(:too_high) == (reading is :too_high(_))
 }
 
 pub spec fn is_reading_fault(cause: Cause, reading: Reading) -> Bool {
