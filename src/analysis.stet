@@ -1,5 +1,7 @@
 // Quantifies one compound across a whole run.
-import ./calibrants { Calibrated, Method, calibrate, is_made_from, usable_count, used_of }
+import ./calibrants {
+  Calibrated, Method, calibrate, is_made_from, is_used_at, usable_count, used_of,
+}
 import ./calibration { Axis, Calibration, exact_ratio, is_usable }
 import ./controls { has_no_control, is_control, is_nearest_after, is_nearest_before, reads_within }
 import ./finding { Bracket, Cause, Finding, Status }
@@ -7,8 +9,9 @@ import ./fraction { Fraction }
 import ./injection { Injection }
 import ./rational { Rational }
 import ./reading { Reading, is_on_line, measure }
+import ./span { Span }
 
-part bystander_proof, exclusion_proof
+part bystander_proof, exclusion_proof, range_proof
 
 // There's one finding for each injection, in the same order.
 pub data Analysis { method: Method, calibration: Calibration, findings: List<Finding> }
@@ -247,6 +250,18 @@ pub fn analyze(
         :excluded(position) => position == at and findings[at].status == :excluded
         :missing => false
       }
+    }
+  }
+
+  prove every at, found in findings {
+    if found.concentration is some(value) {
+      is_between_used(rational.of(value), :concentration, injections, findings)
+        and is_between_used(exact_ratio(injections[at]), :ratio, injections, findings)
+    }
+  } by {
+    if calibration is :fitted(line) {
+      span_is_between_used(line.range, :concentration, injections, is_used, findings)
+      span_is_between_used(line.ratios, :ratio, injections, is_used, findings)
     }
   }
 

@@ -35,6 +35,7 @@ pub spec fn is_used_at(
   axis: Axis,
   value: Fraction,
 ) -> Bool {
+  opaque
   any at, injection in injections {
     is_used.get(at) == true and axis.of_calibrant(injection) == rational.of(value)
   }

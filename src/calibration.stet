@@ -6,6 +6,8 @@ import ./rational { Rational }
 import ./span { Span }
 import ./weight { Weight }
 
+part calibration_proof
+
 // ratio = slope * concentration + intercept. `range` is the calibrated range, which is the span of
 // the calibrants' concentrations, and `ratios` is the span of their own ratios.
 pub type Line {
@@ -98,15 +100,16 @@ pub spec fn Axis.of_calibrant(self, injection: Injection) -> Rational? {
   if self is :concentration { rational.of(known) } else { exact_ratio(injection) }
 }
 
-// Whether each of the line's spans runs from the lowest point to the highest, and no further.
-pub spec fn Line.spans(self, points: [ExactPoint]) -> Bool {
+// Whether a span runs from the lowest point on an axis to the highest, and no further.
+pub spec fn is_span_of(span: Span, points: [ExactPoint], axis: Axis) -> Bool {
   opaque
-  every axis: Axis {
-    Span { low, high } = axis.of_line(self)
-    points.any(each => axis.of_point(each) == rational.of(low))
-      and points.any(each => axis.of_point(each) == rational.of(high))
-      and every each in points { axis.of_line(self).covers(axis.of_point(each)) }
-  }
+  points.any(each => axis.of_point(each) == rational.of(span.low))
+    and points.any(each => axis.of_point(each) == rational.of(span.high))
+    and every each in points { span.covers(axis.of_point(each)) }
+}
+
+pub spec fn Line.spans(self, points: [ExactPoint]) -> Bool {
+  is_span_of(@range, points, :concentration) and is_span_of(@ratios, points, :ratio)
 }
 
 // Whether the line is the least-squares fit, or else the reason given for having none is true.
@@ -129,6 +132,8 @@ pub fn fit(points: [Point]) -> Calibration {
   if not slope.is_positive() { return :unfit(:not_rising) }
   range = Span.of(points.map(each => each.known))
   ratios = Span.of(points.map(each => each.ratio))
+  proof span_of_values(range, points.map(each => each.known), points, :concentration)
+  proof span_of_values(ratios, points.map(each => each.ratio), points, :ratio)
   :fitted(Line { slope, intercept, range, ratios })
 }
 
