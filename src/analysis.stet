@@ -11,7 +11,7 @@ import ./rational { Rational }
 import ./reading { Reading, is_on_line, measure }
 import ./span { Span }
 
-part bystander_proof, exclusion_proof, range_proof
+part added_vial_proof, exclusion_proof, range_proof
 
 // There's one finding for each injection, in the same order.
 pub data Analysis { method: Method, calibration: Calibration, findings: List<Finding> }

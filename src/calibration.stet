@@ -18,7 +18,7 @@ pub type Line {
 }
   claim @slope.top() > 0
 
-// The last two only arise with a calibrant tolerance.
+// `too_many_rejected` and `too_few_levels_remain` only arise with a calibrant tolerance.
 pub type FitProblem = too_few_levels | not_rising | too_many_rejected | too_few_levels_remain
 pub type Calibration = fitted(Line) | unfit(FitProblem)
 

@@ -6,18 +6,20 @@ import ./injection { Injection }
 import ./reading { Reading, Unreadable }
 import ./tolerance
 
-// The first four are for samples, the next two for controls, the next three for calibrants, and the
-// last for any vial.
 pub table Status | label: Str | is_rejection: Bool {
+  // For a sample
   valid          | "valid"    | false
   too_low        | "too low"  | true
   too_high       | "too high" | true
   invalid        | "invalid"  | true
+  // For a control
   passed         | "pass"     | false
   failed         | "fail"     | true
+  // For a calibrant
   used           | "used"     | false
   left_out       | "left out" | true
   rejected       | "rejected" | true
+  // For any vial
   excluded       | "excluded" | true
 }
 
