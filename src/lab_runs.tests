@@ -216,17 +216,24 @@ test "excluding a control withholds the samples beside it, and changes no other 
   })
 }
 
+// Returns the outcomes that no report has. Each is written "STATUS: CAUSE", and may be cut short.
+fn unreached(outcomes: [Str], reports: [Text]) -> List<Text> {
+  var seen = Set<Text>()
+  for report in reports {
+    for row in csv.rows(report, ',') {
+      [status, causes] = row.last_items(2) else panic("a row ends with its status and causes")
+      for cause in causes.split(';') { seen.add("{status}: {cause.trim()}") }
+    }
+  }
+
+  outcomes
+    .filter(outcome => not seen.any(each => each.starts_with(outcome)))
+    .map(each => Text(each))
+}
+
 // Without this, a change to the drawing could leave the tests above with only invalid samples.
 test "the drawn runs reach every status and cause" with scenarios {
   scenarios.run(main.main, autostart: false, () => {
-    var seen = Set<Text>()
-    for seed in 0..60 {
-      for row in csv.rows(check_drawn_run(u64(seed)), ',') {
-        [_, _, _, _, _, _, status, causes] = row else panic("a row has eight cells")
-        for cause in causes.split(';') { seen.add("{status}: {cause.trim()}") }
-      }
-    }
-
     outcomes = [
       "valid: ",
       "too low: too low",
@@ -249,6 +256,23 @@ test "the drawn runs reach every status and cause" with scenarios {
       "left out: known concentration is 0",
       "left out: no peak",
     ]
-    expect outcomes.filter(outcome => not seen.any(each => each.starts_with(outcome))).is_empty()
+    expect unreached(outcomes, List.filled_by(60, seed => check_drawn_run(u64(seed)))).is_empty()
+
+    // The rest need a calibrant tolerance or an exclusion reason.
+    spoiled_outcomes = [
+      "rejected: outside the calibrant tolerance",
+      "invalid: no calibration (more than a quarter",
+      "invalid: no calibration (fewer than three",
+      "excluded: excluded by the analyst",
+      "invalid: control before it was excluded",
+      "invalid: control after it was excluded",
+    ]
+    spoiled_reports = List.filled_by(60, seed => {
+      var rng = random.new(u64(seed))
+      run = draw_run_with_exclusions(edit rng)
+      expect_as_modeled(run, Amount { units: 15 }, Fitting { percent: 15 })
+    })
+
+    expect unreached(spoiled_outcomes, spoiled_reports).is_empty()
   })
 }

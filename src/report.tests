@@ -2,14 +2,16 @@ import ./analysis { analyze }
 import ./helpers { number }
 import ./run_file
 
+const header = "vial,type,internal standard,a area,a known"
+
 // Reads and analyzes these rows, which have one compound.
-fn analyzed(vials: Str, method: Method) -> (Compound, Analysis) {
-  compound = run_file.parse("vial,type,internal standard,a area,a known\n{vials}")[0]
+fn analyzed(vials: Str, method: Method, headings: Str = header) -> (Compound, Analysis) {
+  compound = run_file.parse("{headings}\n{vials}")[0]
   (compound, analyze(compound.injections, number("10"), method))
 }
 
-fn table_for(vials: Str, method: Method = Method {}) -> Text {
-  (compound, analysis) = analyzed(vials, method)
+fn table_for(vials: Str, method: Method = Method {}, headings: Str = header) -> Text {
+  (compound, analysis) = analyzed(vials, method, headings)
   as_table(compound, analysis)
 }
 
@@ -18,7 +20,7 @@ fn csv_for(vials: Str, method: Method = Method {}) -> Text {
   as_csv(compound, analysis)
 }
 
-test "every status and cause is put into words" {
+test "every status, and every cause but having no line, is put into words" {
   vials = """
     C1,calibrant,10,10,1
     C2,calibrant,10,190,10
@@ -58,6 +60,30 @@ test "every status and cause is put into words" {
       17  B     calibrant      0                 left out  known concentration is 0
 
     """
+
+  // The rest need a calibrant tolerance or an exclusion reason.
+  spoiled = """
+    C1,calibrant,1,1,1,
+    C2,calibrant,1,2,2,
+    C3,calibrant,1,10,5,
+    C4,calibrant,1,10,10,
+    Q1,control,1,5,5,leak
+    S1,sample,1,3,,
+    Q2,control,1,5,5,ran dry
+    """
+  method = Method { calibrant_tolerance: number("15") }
+  expect table_for(spoiled, method, "{header},exclusion reason") == """
+    a: ratio = 1 * concentration + 0, calibrated from 1 to 10
+    line  vial  type       known  concentration  deviation %  status    cause
+       2  C1    calibrant      1                         0.0  used
+       3  C2    calibrant      2                         0.0  used
+       4  C3    calibrant      5                       100.0  rejected  outside the calibrant tolerance
+       5  C4    calibrant     10                         0.0  used
+       6  Q1    control        5                              excluded  excluded by the analyst (leak)
+       7  S1    sample                                        invalid   control before it was excluded (Q1, line 6); control after it was excluded (Q2, line 8)
+       8  Q2    control        5                              excluded  excluded by the analyst (ran dry)
+
+    """
 }
 
 test "a compound with no line says why" {
@@ -69,6 +95,12 @@ test "a compound with no line says why" {
     """
   expect table_for("C1,calibrant,1,2,1\nC2,calibrant,1,1,2")
     .starts_with("a: no calibration (the calibrants' line doesn't rise)\n")
+
+  method = Method { calibrant_tolerance: number("15") }
+  expect table_for("C1,calibrant,1,1,1\nC2,calibrant,1,2,2", method)
+    .starts_with("a: no calibration (fewer than three calibrant levels remain)\n")
+  expect table_for("C1,calibrant,1,1,1\nC2,calibrant,1,9,2\nC3,calibrant,1,3,3", method)
+    .starts_with("a: no calibration (more than a quarter of the calibrants rejected)\n")
 }
 
 test "a number at the end of the range isn't rounded past it" {
