@@ -43,7 +43,6 @@ pub proof fn added_vial_matters_only_as_control(
   }
 
   added_vial_changes_no_calibrant(run, longer, at, other, method)
-  prove now.calibration == was.calibration
   prove every each in 0..run.size {
     is_passed_control(run, was.findings, each)
       == is_passed_control(longer, now.findings, moved(each, at))

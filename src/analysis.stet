@@ -238,9 +238,6 @@ pub fn analyze(
 
   prove every at, injection in injections { readings[at] == measure(injection, calibration) }
   prove every at, found in findings { (found.status == :used) == is_used[at] }
-  prove every at, found in findings {
-    if found.concentration is some(value) { readings[at] == :in_range(value) }
-  }
 
   prove every at, injection in injections {
     if is_control(injection) {

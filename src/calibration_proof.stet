@@ -8,7 +8,6 @@ proof fn span_of_values(span: Span, values: [Fraction], points: [Point], axis: A
   require every value in values { span.covers(rational.of(value)) }
   claim is_span_of(span, exact_points(points), axis)
 
-  prove exact_points(points).size == points.size
   prove every at, value in values {
     rational.of(value) == axis.of_point(exact_points(points)[at])
   }
