@@ -29,8 +29,7 @@
 
 ### Statuses and causes
 - A control fails for a compound if it has no known concentration, no peak or no line. A control that can't be read isn't also said to be outside the tolerance.
-- A control's reading is shown, even if it fails, unless it's too high or too low. Its cause then says so, even if it passes.
-- A sample that's too low or too high and also lacks a passing control is `invalid`, since "too low" could be taken for a trusted result. Its causes list both.
+- A control that fails still shows its reading if that's neither too high nor too low. One that's too high or too low has that as a cause, even if it passes.
 - In each of these lists, only the first cause that applies is given:
   - For a sample or a control: no internal standard peak, no line, and no peak.
   - For a calibrant that's left out: no internal standard peak, no known concentration, a known concentration of 0, and no peak.

@@ -97,8 +97,14 @@ test "a failed read, a failed write or a kill is never taken for a whole report"
 }
 
 const example: [u8] = embed "../examples/run.csv"
+const readme: [u8] = embed "../README.md"
 
-test "examples/run.csv gives its report" with scenarios {
+fn readme_shows(text: [u8]) -> Bool {
+  indented = text.utf8_lossy().lines().map(line => if line.is_empty() { "" } else { "    {line}" })
+  readme.contains("\n\n{indented.join("\n")}\n\n")
+}
+
+test "examples/run.csv gives its report, and README.md shows both" with scenarios {
   stdout = """
     control tolerance: 15%
 
@@ -132,4 +138,6 @@ test "examples/run.csv gives its report" with scenarios {
   scenarios.run(main, autostart: false, files: [("run.csv", example)], () => {
     expect run_command("run.csv --tolerance 15") == CommandResult { exit_code: 1, stdout }
   })
+
+  expect readme_shows(example) and readme_shows(stdout)
 }
